@@ -1,0 +1,15 @@
+# Notes
+
+## Open questions
+- **What is the fallback rate?** SPEC.md only says to keep room for one. Here it is one period for the whole kernel, within which every task can run once. It is also the fixed rate that "runs saved" is measured against.
+- **What happens to a run that can't be booked in time?** After the alarm, it gets the soonest start that delays no other run. It doesn't drop to the fallback rate, since a worse reading would then earn a longer wait. The price is that a task that stays outside its limits runs, and raises an alarm, as often as the table has room.
+- **Who keeps the time?** SPEC.md's tasks are simulated, so the kernel reads no clock, and takes each run to happen just when it was booked. A caller with real hardware has to count its wake-up delay in each task's cost.
+
+## Rules that must always hold
+1. Booked runs never overlap.
+2. Resolving a collision only ever moves a run earlier, and never into the past. No task loses its booking.
+3. With other inputs equal, a reading nearer its limit never earns a longer wait.
+4. A run that can't be booked in time raises an alarm immediately, and one that can be raises none.
+5. Unless there was an alarm, a value that keeps to its drift bound is still within its limits when its next run ends.
+6. There is always room for the fallback rate: a task that can wait a whole fallback period is always booked in time.
+7. The report's counts are what really happened.
