@@ -1,0 +1,59 @@
+// A control task, and how long a reading lets it be left alone.
+
+// A length of time in ticks. The caller decides how long a tick is. With 32-bit spans and readings,
+// their products fit in an Int.
+pub type Span = Int where 1 <= it < 1 << 31
+
+// A measured value, in a unit that the caller chooses, such as thousandths of a degree.
+pub type Reading = i32
+
+// The range that a value has to stay in, including both ends.
+pub data Limits { low: Reading, high: Reading } where low <= high
+
+// The fastest that a value can rise or fall, whatever its controller does: `amount` of the
+// reading's units in `per` ticks.
+pub data Drift { amount: Reading, per: Span } where amount >= 1
+
+// `cost` is the longest that one run takes, from taking its reading to acting on it.
+pub data Task { limits: Limits, drift: Drift, cost: Span }
+
+// How far a reading is from the nearer limit. It's negative if the reading is outside them.
+pub fn Limits.margin(self, reading: Reading) -> Int {
+  min(Int(reading) - @low, Int(@high) - reading)
+}
+
+// The most ticks from the start of the run that took this reading to the start of the next, if the
+// next is to end before the value can pass a limit. It's negative if no wait is short enough.
+pub fn Task.safe_wait(self, reading: Reading) -> Int {
+  margin = @limits.margin(reading)
+  safe_time = if margin > 0 { margin * @drift.per / @drift.amount } else { 0 }
+  safe_time - @cost
+}
+
+// Whether a value could drift from `reading` to `value` in this many ticks.
+pub spec fn Drift.allows(self, reading: Int, value: Int, ticks: Int) -> Bool {
+  (value - reading).abs() * @per <= @amount * ticks
+}
+
+pub proof fn nearer_never_waits_longer(task: Task, near: Reading, far: Reading) {
+  require task.limits.margin(near) <= task.limits.margin(far)
+
+  claim task.safe_wait(near) <= task.safe_wait(far)
+}
+
+// Until the end of a run that starts after the safe wait, no drift can take the value past a limit.
+pub proof fn the_wait_is_safe(task: Task, reading: Reading, value: Int, ticks: Int) {
+  require task.limits.low <= reading <= task.limits.high
+  require 0 <= ticks <= task.safe_wait(reading) + task.cost
+  require task.drift.allows(reading, value, ticks)
+
+  claim task.limits.low <= value <= task.limits.high
+}
+
+// With one more tick, the fastest drift would pass a limit.
+pub proof fn the_wait_is_the_longest(task: Task, reading: Reading) {
+  spec ticks = task.safe_wait(reading) + task.cost + 1
+  spec distance = min(reading - task.limits.low, task.limits.high - reading)
+
+  claim task.drift.amount * ticks > distance * task.drift.per
+}

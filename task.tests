@@ -1,0 +1,28 @@
+// It drifts by up to 3 units in 10 ticks, and a run takes 5.
+const heater = Task {
+  limits: Limits { low: 100, high: 200 },
+  drift: Drift { amount: 3, per: 10 },
+  cost: 5,
+}
+
+test "the nearer limit sets the wait, which leaves time for the run itself" {
+  expect heater.safe_wait(130) == 95
+  expect heater.safe_wait(170) == 95
+  expect heater.safe_wait(197) == 5
+}
+
+test "part of a tick is rounded down" { expect heater.safe_wait(150) == 161 }
+
+test "no wait is safe at a limit or past it" {
+  expect heater.safe_wait(each(i32(100), 200, 99, 201, i32.min_value(), i32.max_value())) < 0
+}
+
+test "the widest limits and the slowest drift don't overflow" {
+  task = Task {
+    limits: Limits { low: i32.min_value(), high: i32.max_value() },
+    drift: Drift { amount: 1, per: 2_147_483_647 },
+    cost: 1,
+  }
+
+  expect task.safe_wait(0) == 2_147_483_647 * 2_147_483_647 - 1
+}
