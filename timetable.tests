@@ -1,0 +1,108 @@
+// Task 0 is about to run from tick 0, and each pair is another task's start and cost.
+fn table_of(first_cost: Span, others: [(Int, Int)]) -> Timetable {
+  var runs: List<Run> = [Run { task: 0, start: 0, cost: first_cost }]
+  for (start, cost) in others { runs.push(Run { task: u32(runs.size), start, cost }) }
+  Timetable { runs, load: runs.sum(run => run.cost) }
+}
+
+fn Timetable.layout(self) -> Text { @runs.map(run => "{run.task}@{run.start}").join(" ") }
+
+test "new tasks queue up from now" {
+  var table = Timetable.new()
+  for task, cost in [3, 5, 2] { expect table.add(u32(task), cost).pulled == 0 }
+  expect table.layout() == "0@0 1@3 2@8"
+  expect table.load == 10
+}
+
+test "a run that fits a gap exactly moves nothing" {
+  var table = table_of(5, [(10, 10), (25, 10)])
+  expect table.rebook_first(20) == Booking { start: 20, pulled: 0 }
+  expect table.layout() == "1@10 0@20 2@25"
+}
+
+test "a run that collides with a later one goes just ahead of it" {
+  var table = table_of(5, [(20, 10)])
+  expect table.rebook_first(22) == Booking { start: 15, pulled: 0 }
+}
+
+test "a collision pulls a chain of runs, as far as the first gap that absorbs it" {
+  var table = table_of(5, [(10, 5), (30, 5), (36, 5)])
+  expect table.rebook_first(38) == Booking { start: 38, pulled: 2 }
+  expect table.layout() == "1@10 2@28 3@33 0@38"
+}
+
+test "of two runs that have to end together, the older booking goes first" {
+  var table = table_of(5, [(20, 5)])
+  expect table.rebook_first(20) == Booking { start: 20, pulled: 1 }
+  expect table.layout() == "1@15 0@20"
+}
+
+test "a run that can't be in time gets the soonest start that delays nothing" {
+  var table = table_of(5, [(7, 10), (40, 5)])
+  expect table.rebook_first(each(-100, 0, 6, 14)) == Booking { start: 15, pulled: 1 }
+  expect table.layout() == "1@5 0@15 2@40"
+}
+
+// Whether some order of these runs, from `now`, starts each one no later than it says.
+fn any_order_fits(runs: [Run], now: Int) -> Bool {
+  for at, run in runs {
+    if now <= run.start and any_order_fits(runs[..at] + runs[at + 1..], now + run.cost) {
+      return true
+    }
+  }
+
+  runs.is_empty()
+}
+
+// Checks one booking against the rules, and against a search of every order.
+fn check_rebooking(before: Timetable, latest: Int) {
+  var table = copy before
+  booking = table.rebook_first(latest)
+  first = before.runs[0]
+  others = before.runs[1..]
+
+  var soonest = first.end()
+  while not any_order_fits(others + [Run { ..first, start: soonest }], first.end()) { soonest += 1 }
+  expect if soonest <= latest { booking.start <= latest } else { booking.start == soonest }
+
+  expect table.runs.size == before.runs.size
+    and table.runs.has(Run { ..first, start: booking.start })
+  expect table.now == first.end() and table.runs[0].start >= table.now
+  for at in 1..table.runs.size { expect table.runs[at - 1].end() <= table.runs[at].start }
+
+  expect booking.pulled == others.count(run => not table.runs.has(run))
+  for asked in others + [Run { ..first, start: max(latest, soonest) }] {
+    at = table.runs.find_where(run => run.task == asked.task) else panic("a run was lost")
+    run = table.runs[at]
+    expect run.start <= asked.start and run.cost == asked.cost
+
+    // A run is only moved as far as it has to be, so it then touches the next.
+    expect run.start == asked.start or run.end() == table.runs[at + 1].start
+  }
+}
+
+test "every small table agrees with a search of every order" {
+  var others = List<(Int, Int)>(), end = 2
+  for _ in 0..3 {
+    start = end + each(0, 1, 3)
+    cost = each(1, 3)
+    others.push((start, cost))
+    end = start + cost
+  }
+
+  for latest in 0..end + 2 { check_rebooking(table_of(2, others), latest) }
+}
+
+type SmallCost = Int where 1 <= it <= 6
+type FewCosts = List<SmallCost> where 1 <= it.size <= 5
+type SmallWait = Int where -5 <= it <= 40
+
+test "a busy table agrees with a search of every order" (costs: FewCosts, waits: List<SmallWait>) {
+  var table = Timetable.new()
+  for task, cost in costs { _ = table.add(u32(task), cost) }
+  for wait in waits {
+    latest = table.runs[0].start + wait
+    check_rebooking(table, latest)
+    _ = table.rebook_first(latest)
+  }
+}
