@@ -1,12 +1,110 @@
 // A self-triggered scheduler. Each control task works out from its latest reading how long it can
 // safely be left alone, and the kernel fits those next runs together.
+//
+// Add the tasks. Then ask for the `next` run, sleep until its start, do the task's work, and pass
+// its reading to `complete`. The kernel reads no clock, and only `add` allocates.
 
 pub module
 
 import ./task
+import ./timetable { Timetable, last_tick }
 
 pub type Span = task.Span
 pub type Reading = task.Reading
 pub type Limits = task.Limits
 pub type Drift = task.Drift
 pub type Task = task.Task
+pub type Tick = timetable.Tick
+pub type TaskId = timetable.TaskId
+pub type Run = timetable.Run
+
+// A promise that the kernel couldn't make. `at` is the end of the run that found it out.
+pub data Alarm { task: TaskId, at: Tick, cause: Cause }
+
+// `late` holds how many ticks after its latest safe start the next run was booked.
+pub type Cause = late(Int) | outside_limits | no_reading
+
+Alarm is Shown {
+  fn text(self) -> Text {
+    match @cause {
+      :late(ticks) => "task {@task} is booked {ticks.with_noun("tick", "ticks")} too late"
+      :outside_limits => "task {@task} is outside its limits"
+      :no_reading => "task {@task} has no reading"
+    }
+  }
+}
+
+// A call that's refused changes nothing.
+pub type Refusal = no_fallback_room | not_next | run_is_due | in_the_past | end_of_time
+
+Refusal is Shown {
+  fn text(self) -> Text {
+    match self {
+      :no_fallback_room => "the tasks wouldn't all fit in one fallback period"
+      :not_next => "that isn't the next run"
+      :run_is_due => "a run is booked before that time"
+      :in_the_past => "that time has already passed"
+      :end_of_time => "the clock can't pass tick {last_tick}"
+    }
+  }
+}
+
+pub type Kernel { pub readonly fallback_period: Span, tasks: List<Task>, table: Timetable }
+
+// Every task can always run once in each `fallback_period`, whatever the others ask for.
+pub fn Kernel.new(fallback_period: Span) -> Kernel {
+  Kernel { fallback_period, tasks: [], table: Timetable.new() }
+}
+
+// Adds a task. It has no reading yet, so its first run is booked as soon as there's room.
+pub fn Kernel.add(edit self, task: Task) -> TaskId fails Refusal {
+  if @table.load + task.cost > @fallback_period { fail :no_fallback_room }
+
+  id = TaskId(@tasks.size)
+  @tasks.push(task)
+  _ = @table.add(id, task.cost)
+  id
+}
+
+// The end of the last run, or the time given to `idle_until` if that's later.
+pub fn Kernel.now(self) -> Tick { @table.now }
+
+// The booked runs, soonest first. There's one for each task.
+pub fn Kernel.bookings(self) -> [Run] { @table.runs }
+
+// The run to do next, or none if there are no tasks.
+pub fn Kernel.next(self) -> Run? { try @table.runs.first() }
+
+// Records that the next run was done, and books its task again. The reading is the one taken at
+// the run's start. If the sensor gave none, the task drops to the fallback rate.
+//
+// It returns an alarm unless the new run is sure to end before the value can pass a limit. The task
+// is booked either way.
+pub fn Kernel.complete(edit self, run: Run, reading: Reading?) -> Alarm? fails Refusal {
+  if @next() != run { fail :not_next }
+  if run.end() > last_tick { fail :end_of_time }
+
+  task = @tasks[run.task]
+  wait = if reading is some(value) { task.safe_wait(value) } else { @fallback_period }
+  latest = run.start + wait
+  booking = @table.rebook_first(latest)
+
+  cause = try alarm_cause(task.limits, reading, booking.start - latest)
+  Alarm { task: run.task, at: @table.now, cause }
+}
+
+fn alarm_cause(limits: Limits, reading: Reading?, ticks_late: Int) -> Cause? {
+  value = reading else return :no_reading
+  if limits.margin(value) < 0 { return :outside_limits }
+  if ticks_late > 0 { :late(ticks_late) } else { none }
+}
+
+// Moves the clock on while nothing runs. Call it before adding a task between runs, so that no run
+// is booked in time that has already been slept through.
+pub fn Kernel.idle_until(edit self, time: Tick) fails Refusal {
+  if time < @table.now { fail :in_the_past }
+  if @next() is some(run) and run.start < time { fail :run_is_due }
+  if time > last_tick { fail :end_of_time }
+
+  @table.idle_until(time)
+}

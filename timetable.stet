@@ -50,6 +50,13 @@ pub fn Timetable.rebook_first(edit self, latest: Int) -> Booking {
   move_first(edit @runs, @now, latest)
 }
 
+// Moves the clock on through a time in which nothing is booked.
+pub fn Timetable.idle_until(edit self, time: Tick) {
+  require @now <= time, @runs.is_empty() or time <= @runs[0].start
+
+  @now = time
+}
+
 // Gives runs[0] a new start, and moves it to its place among the others.
 fn move_first(edit runs: [Run], now: Tick, latest: Int) -> Booking {
   first = runs[0]

@@ -1,0 +1,111 @@
+// Its value drifts by one unit a tick, so a low reading is also the ticks until it could pass 0.
+fn task_costing(cost: Span) -> Task {
+  Task { limits: Limits { low: 0, high: 10_000 }, drift: Drift { amount: 1, per: 1 }, cost }
+}
+
+fn kernel_with(fallback_period: Span, costs: [Int]) -> Kernel {
+  var kernel = Kernel.new(fallback_period)
+  for cost in costs { _ = kernel.add(task_costing(cost)) }
+  kernel
+}
+
+fn Kernel.step(edit self, reading: Reading?) -> Alarm? {
+  @complete(@next() else panic("there are no tasks"), reading)
+}
+
+fn Kernel.layout(self) -> Text { @bookings().map(run => "{run.task}@{run.start}").join(" ") }
+
+test "a task books itself to finish just as its value could reach a limit" {
+  var kernel = kernel_with(100, [10])
+  expect kernel.step(500) is none
+  expect kernel.next() == Run { task: 0, start: 490, cost: 10 }
+  expect kernel.now() == 10
+}
+
+test "tasks are accepted until they fill the fallback period" {
+  var kernel = kernel_with(30, [10, 15])
+  expect kernel.add(task_costing(6)) fails :no_fallback_room
+  expect kernel.add(task_costing(5)) == 2
+  expect kernel.layout() == "0@0 1@10 2@25"
+}
+
+test "a full kernel keeps up the fallback rate when every sensor fails" {
+  var kernel = kernel_with(30, [10, 15, 5])
+  for task in 0..9 {
+    expect kernel.step(none) is some(Alarm { cause: :no_reading, .. })
+  }
+
+  expect kernel.layout() == "0@90 1@100 2@115"
+}
+
+test "the call that can't book a run in time returns the alarm" {
+  var kernel = kernel_with(100, [10, 20])
+  expect kernel.step(39) == Alarm { task: 0, at: 10, cause: :late(1) }
+  expect kernel.layout() == "1@10 0@30"
+}
+
+test "a run that only just fits raises no alarm" {
+  var kernel = kernel_with(100, [10, 20])
+  expect kernel.step(40) is none
+  expect kernel.layout() == "1@10 0@30"
+}
+
+test "a reading on a limit is late, and one past it is outside" {
+  var kernel = kernel_with(100, [10])
+  expect kernel.step(0) == Alarm { task: 0, at: 10, cause: :late(20) }
+  expect kernel.step(-1) == Alarm { task: 0, at: 20, cause: :outside_limits }
+  expect kernel.step(10_001) == Alarm { task: 0, at: 30, cause: :outside_limits }
+  expect kernel.layout() == "0@30"
+}
+
+test "a task that's stuck outside its limits doesn't starve another" {
+  var kernel = kernel_with(50, [7, 10]), starts = List<Int>()
+  while kernel.next() is some(run) and run.start < 200 {
+    if run.task == 0 {
+      expect kernel.complete(run, -1) is not none
+    } else {
+      expect kernel.complete(run, 60) is none
+      starts.push(run.start)
+    }
+  }
+
+  expect starts == [7, 52, 97, 142, 187]
+}
+
+test "a run can't be completed twice, or out of turn" {
+  var kernel = kernel_with(100, [10, 20])
+  [first, second] = copy kernel.bookings() else panic("there are two tasks")
+  expect kernel.complete(second, 500) fails :not_next
+  expect kernel.complete(first, 500) is none
+  expect kernel.complete(first, 500) fails :not_next
+
+  var empty = Kernel.new(100)
+  expect empty.next() is none
+  expect empty.complete(first, 500) fails :not_next
+}
+
+test "a task that's added during a sleep starts no earlier than the clock" {
+  var kernel = kernel_with(100, [10])
+  expect kernel.step(500) is none
+  expect kernel.idle_until(491) fails :run_is_due
+  kernel.idle_until(485)
+  expect kernel.idle_until(484) fails :in_the_past
+  expect kernel.add(task_costing(20)) == 1
+  expect kernel.layout() == "0@485 1@495"
+}
+
+test "the clock stops at its last tick, even after the longest wait" {
+  var kernel = Kernel.new(100)
+  expect kernel.idle_until(last_tick + 1) fails :end_of_time
+  kernel.idle_until(last_tick - 1)
+  limits = Limits { low: i32.min_value(), high: i32.max_value() }
+  _ = kernel.add(Task { limits, drift: Drift { amount: 1, per: 2_147_483_647 }, cost: 1 })
+  expect kernel.step(0) is none
+  expect kernel.step(0) fails :end_of_time
+}
+
+test "an alarm says what went wrong" {
+  expect "{Alarm { task: 2, at: 9, cause: :late(1) }}" == "task 2 is booked 1 tick too late"
+  expect "{Alarm { task: 2, at: 9, cause: :outside_limits }}" == "task 2 is outside its limits"
+  expect "{Alarm { task: 2, at: 9, cause: :no_reading }}" == "task 2 has no reading"
+}
