@@ -49,20 +49,45 @@ Refusal is Shown {
   }
 }
 
-pub type Kernel { pub readonly fallback_period: Span, tasks: List<Task>, table: Timetable }
+// What has happened so far.
+pub data Report {
+  runs: Int,
+  // The runs that would have ended by now, if each task had kept to the fallback rate.
+  fallback_runs: Int,
+  // How often a collision pulled a booking earlier, whether it was a new one or an old one.
+  bookings_moved: Int,
+  alarms: Int,
+  last_alarm: Alarm?,
+}
+
+// It's negative if the tasks have needed more than the fallback rate.
+pub fn Report.runs_saved(self) -> Int { @fallback_runs - @runs }
+
+type Member { task: Task, first_run_end: Int }
+
+pub type Kernel {
+  pub readonly fallback_period: Span,
+  members: List<Member> = [],
+  table: Timetable,
+  runs: Int = 0,
+  bookings_moved: Int = 0,
+  alarms: Int = 0,
+  last_alarm: Alarm? = none,
+}
 
 // Every task can always run once in each `fallback_period`, whatever the others ask for.
 pub fn Kernel.new(fallback_period: Span) -> Kernel {
-  Kernel { fallback_period, tasks: [], table: Timetable.new() }
+  Kernel { fallback_period, table: Timetable.new() }
 }
 
 // Adds a task. It has no reading yet, so its first run is booked as soon as there's room.
 pub fn Kernel.add(edit self, task: Task) -> TaskId fails Refusal {
   if @table.load + task.cost > @fallback_period { fail :no_fallback_room }
 
-  id = TaskId(@tasks.size)
-  @tasks.push(task)
-  _ = @table.add(id, task.cost)
+  id = TaskId(@members.size)
+  booking = @table.add(id, task.cost)
+  @members.push(Member { task, first_run_end: booking.start + task.cost })
+  @bookings_moved += booking.pulled
   id
 }
 
@@ -84,13 +109,17 @@ pub fn Kernel.complete(edit self, run: Run, reading: Reading?) -> Alarm? fails R
   if @next() != run { fail :not_next }
   if run.end() > last_tick { fail :end_of_time }
 
-  task = @tasks[run.task]
+  task = @members[run.task].task
   wait = if reading is some(value) { task.safe_wait(value) } else { @fallback_period }
   latest = run.start + wait
   booking = @table.rebook_first(latest)
+  @runs += 1
+  @bookings_moved += booking.pulled + Int(booking.start < latest)
 
   cause = try alarm_cause(task.limits, reading, booking.start - latest)
-  Alarm { task: run.task, at: @table.now, cause }
+  @alarms += 1
+  @last_alarm = Alarm { task: run.task, at: @table.now, cause }
+  @last_alarm
 }
 
 fn alarm_cause(limits: Limits, reading: Reading?, ticks_late: Int) -> Cause? {
@@ -107,4 +136,19 @@ pub fn Kernel.idle_until(edit self, time: Tick) fails Refusal {
   if time > last_tick { fail :end_of_time }
 
   @table.idle_until(time)
+}
+
+// Counts up to `now()`. To include the sleep since the last run, call `idle_until` first.
+pub fn Kernel.report(self) -> Report {
+  Report {
+    runs: @runs,
+    fallback_runs: @members.sum(member => member.fallback_runs(@fallback_period, @table.now)),
+    bookings_moved: @bookings_moved,
+    alarms: @alarms,
+    last_alarm: @last_alarm,
+  }
+}
+
+fn Member.fallback_runs(self, period: Span, now: Tick) -> Int {
+  if now < @first_run_end { 0 } else { (now - @first_run_end) / period + 1 }
 }

@@ -109,3 +109,37 @@ test "an alarm says what went wrong" {
   expect "{Alarm { task: 2, at: 9, cause: :outside_limits }}" == "task 2 is outside its limits"
   expect "{Alarm { task: 2, at: 9, cause: :no_reading }}" == "task 2 has no reading"
 }
+
+test "a steady task saves runs, and a hurried one spends them" {
+  var steady = kernel_with(100, [10]), hurried = kernel_with(100, [10])
+  for _ in 0..3 {
+    expect steady.step(510) is none
+    expect hurried.step(30) is none
+  }
+
+  expect steady.report().fallback_runs == 11 and steady.report().runs_saved() == 8
+  expect hurried.report().runs_saved() == -2
+}
+
+test "tasks at the fallback rate save nothing" {
+  var kernel = kernel_with(40, [10, 15, 5])
+  for _ in 0..20 {
+    _ = kernel.step(none)
+    expect kernel.report().runs_saved() == 0
+  }
+}
+
+test "the report counts old and new bookings that moved, and keeps the last alarm" {
+  var kernel = kernel_with(100, [10, 10, 10])
+  expect kernel.step(210) is none
+  expect kernel.step(205) is none
+  expect kernel.layout() == "2@20 0@195 1@205"
+  expect kernel.step(189) is none
+  expect kernel.layout() == "0@185 2@195 1@205"
+  expect kernel.report().bookings_moved == 3
+
+  alarm = kernel.step(none)
+  expect kernel.step(500) is none
+  expect kernel.report()
+    == Report { runs: 5, fallback_runs: 6, bookings_moved: 3, alarms: 1, last_alarm: alarm }
+}
