@@ -1,0 +1,140 @@
+// Compares the kernel with a plain version that counts ticks one at a time, and shares no code
+// with it.
+
+import selftrigger { Alarm, Cause, Drift, Kernel, Limits, Report, Run, Task }
+
+const fallback_period = 16
+
+type Cost = Int where 1 <= it <= 6
+type Rate = Int where 1 <= it <= 4
+type Level = Int where -2 <= it <= 42
+type Step = add(Cost, Rate, Rate) | read(Level) | lose_reading | idle(Rate)
+
+type Model {
+  now: Int = 0,
+  tasks: List<Task> = [],
+  booked: List<Run> = [],
+  first_runs: List<Run> = [],
+  report: Report = Report {
+    runs: 0,
+    fallback_runs: 0,
+    bookings_moved: 0,
+    alarms: 0,
+    last_alarm: none,
+  },
+}
+
+// The runs in order of deadline, with each as late as it can be. An older booking wins a tie.
+fn packed(wanted: [Run], now: Int) -> List<Run>? {
+  var runs = wanted.sorted_by(run => run.start + run.cost)
+  for at in reverse 0..runs.size {
+    var start: Int = runs[at].start
+    while at + 1 < runs.size and start + runs[at].cost > runs[at + 1].start { start -= 1 }
+    if start < now { return none }
+    runs[at].start = start
+  }
+
+  runs
+}
+
+// Gives up one tick at a time until the run fits, and returns its start.
+fn Model.book(edit self, task: u32, latest: Int) -> Int {
+  var start = max(latest, @now)
+  loop {
+    wanted = @booked + [Run { task, start, cost: @tasks[task].cost }]
+    if packed(wanted, @now) is some(runs) {
+      @report.bookings_moved += runs.count(run => not wanted.has(run))
+      @booked = runs
+      return runs.first_where(run => run.task == task)?.start else panic("it was just booked")
+    }
+
+    start += 1
+  }
+}
+
+fn Model.add(edit self, task: Task) {
+  id = u32(@tasks.size)
+  @tasks.push(task)
+  start = @book(id, @now)
+  @first_runs.push(Run { task: id, start, cost: task.cost })
+}
+
+fn stays_inside(task: Task, reading: Int, ticks: Int) -> Bool {
+  Drift { amount, per } = task.drift
+  task.limits.low * per <= reading * per - amount * ticks
+    and reading * per + amount * ticks <= task.limits.high * per
+}
+
+fn Model.complete(edit self, reading: i32?) -> Alarm? {
+  run = @booked.remove(0)
+  task = @tasks[run.task]
+  @now = run.start + run.cost
+  @report.runs += 1
+
+  var latest = run.start + fallback_period
+  if reading is some(value) {
+    var ticks = 0
+    while stays_inside(task, value, ticks + 1) { ticks += 1 }
+    latest = run.start + ticks - run.cost
+  }
+
+  start = @book(run.task, latest)
+  cause: Cause = match reading {
+    none => :no_reading
+    some(value) if not stays_inside(task, value, 0) => :outside_limits
+    some(_) if start > latest => :late(start - latest)
+    some(_) => return none
+  }
+
+  @report.alarms += 1
+  @report.last_alarm = Alarm { task: run.task, at: @now, cause }
+  @report.last_alarm
+}
+
+fn Model.fallback_runs(self) -> Int {
+  var count = 0
+  for run in @first_runs {
+    for _ in run.start + run.cost..=@now by fallback_period { count += 1 }
+  }
+
+  count
+}
+
+fn take_step(edit kernel: Kernel, edit model: Model, step: Step) {
+  match step {
+    :add(cost, amount, per) => {
+      task = Task {
+        limits: Limits { low: 0, high: 40 },
+        drift: Drift { amount: i32(amount), per },
+        cost,
+      }
+
+      if model.tasks.sum(other => other.cost) + cost > fallback_period {
+        expect kernel.add(task) fails :no_fallback_room
+      } else {
+        expect kernel.add(task) == model.tasks.size
+        model.add(task)
+      }
+    }
+    :read(level) => if kernel.next() is some(run) {
+      expect kernel.complete(run, i32(level)) == model.complete(i32(level))
+    }
+    :lose_reading => if kernel.next() is some(run) {
+      expect kernel.complete(run, none) == model.complete(none)
+    }
+    :idle(ticks) => if model.booked.any(run => run.start < model.now + ticks) {
+      expect kernel.idle_until(model.now + ticks) fails :run_is_due
+    } else {
+      model.now += ticks
+      kernel.idle_until(model.now)
+    }
+  }
+
+  expect kernel.bookings() == model.booked and kernel.now() == model.now
+  expect kernel.report() == Report { ..model.report, fallback_runs: model.fallback_runs() }
+}
+
+test "the kernel agrees with the plain version" (steps: List<Step>) {
+  var kernel = Kernel.new(fallback_period), model = Model {}
+  for step in steps { take_step(edit kernel, edit model, step) }
+}
