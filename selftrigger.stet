@@ -5,9 +5,12 @@
 // its reading to `complete`. The kernel reads no clock, and only `add` allocates.
 
 pub module
+must only panic explicitly
+
+part laws
 
 import ./task
-import ./timetable { Timetable, last_tick }
+import ./timetable { Timetable, last_tick, none_is_later }
 
 pub type Span = task.Span
 pub type Reading = task.Reading
@@ -49,31 +52,38 @@ Refusal is Shown {
   }
 }
 
+pub type Count = Int where it >= 0
+
 // What has happened so far.
 pub data Report {
-  runs: Int,
+  runs: Count,
   // The runs that would have ended by now, if each task had kept to the fallback rate.
-  fallback_runs: Int,
+  fallback_runs: Count,
   // How often a collision pulled a booking earlier, whether it was a new one or an old one.
-  bookings_moved: Int,
-  alarms: Int,
+  bookings_moved: Count,
+  alarms: Count,
   last_alarm: Alarm?,
 }
 
 // It's negative if the tasks have needed more than the fallback rate.
 pub fn Report.runs_saved(self) -> Int { @fallback_runs - @runs }
 
-type Member { task: Task, first_run_end: Int }
+type Member { task: Task, first_run_end: Tick }
 
 pub type Kernel {
   pub readonly fallback_period: Span,
   members: List<Member> = [],
   table: Timetable,
-  runs: Int = 0,
-  bookings_moved: Int = 0,
-  alarms: Int = 0,
+  runs: Count = 0,
+  bookings_moved: Count = 0,
+  alarms: Count = 0,
   last_alarm: Alarm? = none,
 }
+  claim @table.runs.size == @members.size
+  claim every run in @table.runs { run.cost == @members[run.task].task.cost }
+
+  // This is the room that's kept for the fallback rate.
+  claim @table.load <= @fallback_period
 
 // Every task can always run once in each `fallback_period`, whatever the others ask for.
 pub fn Kernel.new(fallback_period: Span) -> Kernel {
@@ -82,12 +92,17 @@ pub fn Kernel.new(fallback_period: Span) -> Kernel {
 
 // Adds a task. It has no reading yet, so its first run is booked as soon as there's room.
 pub fn Kernel.add(edit self, task: Task) -> TaskId fails Refusal {
+  claim fails == (old @bookings().sum(run => run.cost) + task.cost > @fallback_period)
+  claim if fails { identical(self, old self) }
+  claim if succeeds { @members[result].task == task }
+  claim none_is_later(old @bookings(), @bookings())
+
   if @table.load + task.cost > @fallback_period { fail :no_fallback_room }
 
   id = TaskId(@members.size)
   booking = @table.add(id, task.cost)
   @members.push(Member { task, first_run_end: booking.start + task.cost })
-  @bookings_moved += booking.pulled
+  add_to_count(edit @bookings_moved, booking.pulled)
   id
 }
 
@@ -106,6 +121,38 @@ pub fn Kernel.next(self) -> Run? { try @table.runs.first() }
 // It returns an alarm unless the new run is sure to end before the value can pass a limit. The task
 // is booked either way.
 pub fn Kernel.complete(edit self, run: Run, reading: Reading?) -> Alarm? fails Refusal {
+  claim never allocates
+  claim terminates
+  claim never panics except [add_to_count]
+  claim fails == ((old self).next() != run or run.end() > last_tick)
+  claim if fails { identical(self, old self) }
+  claim @members == old @members and @fallback_period == old @fallback_period
+  claim if succeeds {
+    @now() == run.end() and none_is_later((old @bookings())[1..], @bookings())
+  }
+
+  claim if succeeds {
+    every booked in @bookings() {
+      spec gap = booked.start - run.start
+      spec is_in_time = reading is some(value) and gap <= @safe_wait(run.task, value)
+
+      // There's an alarm unless the run is in time, and even then it keeps the fallback rate.
+      if booked.task == run.task {
+        (result is none) == is_in_time and (is_in_time or gap <= @fallback_period)
+      }
+    }
+  }
+
+  // A task that can wait for a whole fallback period is never let down.
+  claim if succeeds and reading is some(value) and @safe_wait(run.task, value) >= @fallback_period {
+    result is none
+  }
+
+  claim if succeeds and reading is some(value) {
+    spec latest = run.start + @safe_wait(run.task, value)
+    @bookings().has(Run { ..run, start: (old @table).start_if_rebooked(latest) })
+  }
+
   if @next() != run { fail :not_next }
   if run.end() > last_tick { fail :end_of_time }
 
@@ -113,11 +160,11 @@ pub fn Kernel.complete(edit self, run: Run, reading: Reading?) -> Alarm? fails R
   wait = if reading is some(value) { task.safe_wait(value) } else { @fallback_period }
   latest = run.start + wait
   booking = @table.rebook_first(latest)
-  @runs += 1
-  @bookings_moved += booking.pulled + Int(booking.start < latest)
+  add_to_count(edit @runs, 1)
+  add_to_count(edit @bookings_moved, booking.pulled + Int(booking.start < latest))
 
   cause = try alarm_cause(task.limits, reading, booking.start - latest)
-  @alarms += 1
+  add_to_count(edit @alarms, 1)
   @last_alarm = Alarm { task: run.task, at: @table.now, cause }
   @last_alarm
 }
@@ -131,6 +178,10 @@ fn alarm_cause(limits: Limits, reading: Reading?, ticks_late: Int) -> Cause? {
 // Moves the clock on while nothing runs. Call it before adding a task between runs, so that no run
 // is booked in time that has already been slept through.
 pub fn Kernel.idle_until(edit self, time: Tick) fails Refusal {
+  claim never allocates
+  claim @bookings() == old @bookings() and @members == old @members
+  claim if succeeds { @now() == time } else { identical(self, old self) }
+
   if time < @table.now { fail :in_the_past }
   if @next() is some(run) and run.start < time { fail :run_is_due }
   if time > last_tick { fail :end_of_time }
@@ -140,15 +191,25 @@ pub fn Kernel.idle_until(edit self, time: Tick) fails Refusal {
 
 // Counts up to `now()`. To include the sleep since the last run, call `idle_until` first.
 pub fn Kernel.report(self) -> Report {
+  var fallback_runs: Count = 0
+  for member in @members {
+    add_to_count(edit fallback_runs, member.fallback_runs(@fallback_period, @table.now))
+  }
+
   Report {
     runs: @runs,
-    fallback_runs: @members.sum(member => member.fallback_runs(@fallback_period, @table.now)),
+    fallback_runs,
     bookings_moved: @bookings_moved,
     alarms: @alarms,
     last_alarm: @last_alarm,
   }
 }
 
-fn Member.fallback_runs(self, period: Span, now: Tick) -> Int {
+fn Member.fallback_runs(self, period: Span, now: Tick) -> Count {
   if now < @first_run_end { 0 } else { (now - @first_run_end) / period + 1 }
+}
+
+// At a billion a second, a count would take nearly 300 years to overflow.
+fn add_to_count(edit count: Count, more: Count) {
+  count = count.checked_add(more) else panic("a count in the report overflowed")
 }

@@ -35,15 +35,20 @@ pub spec fn Drift.allows(self, reading: Int, value: Int, ticks: Int) -> Bool {
   (value - reading).abs() * @per <= @amount * ticks
 }
 
+// Whether `near` is at least as close to one of the limits as `far` is to either, or is past it.
+pub spec fn Limits.is_nearer(self, near: Int, far: Int) -> Bool {
+  min(near - @low, @high - near) <= min(far - @low, @high - far)
+}
+
 pub proof fn nearer_never_waits_longer(task: Task, near: Reading, far: Reading) {
-  require task.limits.margin(near) <= task.limits.margin(far)
+  require task.limits.is_nearer(near, far)
 
   claim task.safe_wait(near) <= task.safe_wait(far)
 }
 
 // Until the end of a run that starts after the safe wait, no drift can take the value past a limit.
 pub proof fn the_wait_is_safe(task: Task, reading: Reading, value: Int, ticks: Int) {
-  require task.limits.low <= reading <= task.limits.high
+  require task.safe_wait(reading) >= 0
   require 0 <= ticks <= task.safe_wait(reading) + task.cost
   require task.drift.allows(reading, value, ticks)
 

@@ -8,8 +8,11 @@ import ./task { Span }
 // The clock can't pass this. It leaves room in an Int for the longest safe wait.
 pub const last_tick = 1 << 62
 
-// A time, in ticks since the kernel started. The limit leaves room to add a Span.
-pub type Tick = Int where 0 <= it <= Int.max_value() - (1 << 31)
+// This leaves room in an Int to add any Span.
+const max_start = Int.max_value() - (1 << 31)
+
+// A time, in ticks since the kernel started.
+pub type Tick = Int where 0 <= it <= max_start
 
 // Tasks are numbered from 0, in the order that they were added.
 pub type TaskId = u32
@@ -25,6 +28,10 @@ pub type Timetable {
   pub readonly runs: List<Run> = [],
   pub readonly load: Size = 0,
 }
+  claim is_in_order(@runs, @now)
+  claim has_each_task_once(@runs)
+  claim @load == work(@runs) and @runs.size <= @load
+  claim @now <= last_tick and @load < 1 << 31
 
 // When a new run will start, and how many of the other runs were pulled earlier to make room.
 pub data Booking { start: Tick, pulled: Size }
@@ -36,15 +43,29 @@ pub fn Timetable.new() -> Timetable { Timetable {} }
 
 // Books a new task's first run, as soon as it can start without delaying another.
 pub fn Timetable.add(edit self, task: TaskId, cost: Span) -> Booking {
+  proved require task == @runs.size and @load + cost < 1 << 31
+  claim @now == old @now and @load == old @load + cost and @runs.size == old @runs.size + 1
+  claim @runs.has(Run { task, start: result.start, cost })
+  claim result.start <= @now + old @load
+  claim none_is_later(old @runs, @runs)
+
   @runs.insert(0, Run { task, start: @now, cost })
   @load += cost
+  prove @runs[1..] == old @runs
   move_first(edit @runs, @now, @now)
 }
 
 // Moves the clock to the end of the first run, and books its task again, to start by `latest`. If
 // that can't be done, it's booked as soon as it can start without delaying another run.
 pub fn Timetable.rebook_first(edit self, latest: Int) -> Booking {
-  require not @runs.is_empty()
+  require not @runs.is_empty(), @runs[0].end() <= last_tick, latest <= max_start
+  spec first = old @runs[0]
+
+  claim @now == first.end() and @load == old @load and @runs.size == old @runs.size
+  claim @runs.has(Run { ..first, start: result.start })
+  claim result.start <= max(latest, first.start + @load)
+  claim result.start == (old self).start_if_rebooked(latest)
+  claim none_is_later((old @runs)[1..], @runs)
 
   @now = @runs[0].end()
   move_first(edit @runs, @now, latest)
@@ -52,25 +73,52 @@ pub fn Timetable.rebook_first(edit self, latest: Int) -> Booking {
 
 // Moves the clock on through a time in which nothing is booked.
 pub fn Timetable.idle_until(edit self, time: Tick) {
-  require @now <= time, @runs.is_empty() or time <= @runs[0].start
+  require @now <= time <= last_tick, @runs.is_empty() or time <= @runs[0].start
 
   @now = time
 }
 
 // Gives runs[0] a new start, and moves it to its place among the others.
 fn move_first(edit runs: [Run], now: Tick, latest: Int) -> Booking {
+  require runs.size > 0
+  proved require is_in_order(runs[1..], now) and has_each_task_once(runs)
+  proved require now <= last_tick and work(runs) < 1 << 31 and latest <= max_start
+  spec others = (old runs)[1..]
+
+  claim is_in_order(runs, now) and has_each_task_once(runs) and work(runs) == work(old runs)
+  claim runs.has(Run { ..(old runs)[0], start: result.start })
+  claim result.start <= max(latest, now + work(others))
+  claim result.start == find_spot(others, now, (old runs)[0].cost, latest).start
+  claim none_is_later(others, runs)
+
   first = runs[0]
   spot = find_spot(runs[1..], now, first.cost, latest)
   runs.copy_items(1, 0, spot.after)
   runs[spot.after] = Run { ..first, start: spot.start }
-  Booking { start: spot.start, pulled: pull_before(edit runs[..spot.after], spot.start) }
+  Booking { start: spot.start, pulled: pull_before(edit runs[..spot.after], now, spot.start) }
 }
 
 // The new run goes ahead of the first run that both ends after it has to and leaves room for it.
 fn find_spot(others: [Run], now: Tick, cost: Span, latest: Int) -> Spot {
+  proved require now <= last_tick and work(others) < 1 << 31 and latest <= max_start
+  claim result.after <= others.size
+  claim now + work(others[..result.after]) <= result.start <= max(latest, now + work(others))
+  claim every i in 0..result.after { not goes_ahead_of(others, i, now, cost, latest) }
+
+  spec wanted = max(latest, now + work(others[..result.after]))
+  claim if result.after == others.size {
+    result.start == wanted
+  } else {
+    goes_ahead_of(others, result.after, now, cost, latest)
+      and result.start == min(wanted, others[result.after].start - cost)
+  }
+
   // This is when the runs so far would end, if they were all pulled as early as they can go.
   var soonest: Int = now
   for after, run in others {
+    invariant soonest == now + work(others[..after])
+    invariant every i in 0..after { not goes_ahead_of(others, i, now, cost, latest) }
+
     if run.end() - cost > latest and run.start - cost >= soonest {
       return Spot { after, start: min(max(latest, soonest), run.start - cost) }
     }
@@ -82,13 +130,69 @@ fn find_spot(others: [Run], now: Tick, cost: Span, latest: Int) -> Spot {
 }
 
 // Pulls runs just early enough that they all end by `time`, and returns how many it moved.
-fn pull_before(edit runs: [Run], time: Tick) -> Size {
+fn pull_before(edit runs: [Run], now: Tick, time: Tick) -> Size {
+  proved require is_in_order(runs, now) and now + work(runs) <= time
+  claim is_in_order(runs, now) and work(runs) == work(old runs)
+  claim every i, run in runs { run.end() <= time and is_no_later(run, (old runs)[i]) }
+
   var limit: Int = time, at = runs.size
   while at > 0 and runs[at - 1].end() > limit {
+    invariant 0 <= at <= runs.size and now + work((old runs)[..at]) <= limit <= time
+    invariant every i in 0..at { runs[i] == (old runs)[i] }
+    invariant every i in at..runs.size {
+      limit <= runs[i].start and runs[i].end() <= time and is_no_later(runs[i], (old runs)[i])
+    }
+
+    invariant every j in at..runs.size {
+      every i in at..j { runs[i].end() <= runs[j].start }
+    }
+
+    invariant work(runs) == work(old runs)
+
     at -= 1
     limit -= runs[at].cost
     runs[at].start = limit
   }
 
   runs.size - at
+}
+
+pub proof fn sooner_is_never_booked_later(table: Timetable, sooner: Int, later: Int) {
+  require table.runs.size > 0, table.runs[0].end() <= last_tick, sooner <= later <= max_start
+
+  claim table.start_if_rebooked(sooner) <= table.start_if_rebooked(later)
+}
+
+spec fn goes_ahead_of(others: [Run], at: Int, now: Int, cost: Int, latest: Int) -> Bool {
+  others[at].end() > latest + cost and now + work(others[..at]) + cost <= others[at].start
+}
+
+pub spec fn Timetable.start_if_rebooked(self, latest: Int) -> Int {
+  find_spot(@runs[1..], @runs[0].end(), @runs[0].cost, latest).start
+}
+
+pub spec fn work(runs: [Run]) -> Int { runs.sum(run => run.cost) }
+
+// No run starts before `now`, and each ends before any later one starts.
+pub spec fn is_in_order(runs: [Run], now: Int) -> Bool {
+  (every run in runs { now <= run.start }) and every j in 0..runs.size {
+    every i in 0..j { runs[i].start + runs[i].cost <= runs[j].start }
+  }
+}
+
+pub spec fn has_each_task_once(runs: [Run]) -> Bool {
+  (every run in runs { run.task < runs.size }) and every j in 0..runs.size {
+    every i in 0..j { runs[i].task != runs[j].task }
+  }
+}
+
+pub spec fn is_no_later(run: Run, before: Run) -> Bool {
+  run.task == before.task and run.cost == before.cost and run.start <= before.start
+}
+
+// Each run of `before` is still booked, at the same time or earlier.
+pub spec fn none_is_later(before: [Run], after: [Run]) -> Bool {
+  every booked in before {
+    any run in after { is_no_later(run, booked) }
+  }
 }
