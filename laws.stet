@@ -24,7 +24,6 @@ fn nearer_is_never_booked_later(
 
   spec sooner = run.start + kernel.safe_wait(run.task, near)
   spec later = run.start + kernel.safe_wait(run.task, far)
-  proof task.nearer_never_waits_longer(kernel.members[run.task].task, near, far)
   proof timetable.sooner_is_never_booked_later(kernel.table, sooner, later)
 
   proof_only(

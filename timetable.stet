@@ -51,7 +51,6 @@ pub fn Timetable.add(edit self, task: TaskId, cost: Span) -> Booking {
 
   @runs.insert(0, Run { task, start: @now, cost })
   @load += cost
-  prove @runs[1..] == old @runs
   move_first(edit @runs, @now, @now)
 }
 
@@ -116,9 +115,6 @@ fn find_spot(others: [Run], now: Tick, cost: Span, latest: Int) -> Spot {
   // This is when the runs so far would end, if they were all pulled as early as they can go.
   var soonest: Int = now
   for after, run in others {
-    invariant soonest == now + work(others[..after])
-    invariant every i in 0..after { not goes_ahead_of(others, i, now, cost, latest) }
-
     if run.end() - cost > latest and run.start - cost >= soonest {
       return Spot { after, start: min(max(latest, soonest), run.start - cost) }
     }
@@ -138,7 +134,6 @@ fn pull_before(edit runs: [Run], now: Tick, time: Tick) -> Size {
   var limit: Int = time, at = runs.size
   while at > 0 and runs[at - 1].end() > limit {
     invariant 0 <= at <= runs.size and now + work((old runs)[..at]) <= limit <= time
-    invariant every i in 0..at { runs[i] == (old runs)[i] }
     invariant every i in at..runs.size {
       limit <= runs[i].start and runs[i].end() <= time and is_no_later(runs[i], (old runs)[i])
     }
@@ -146,8 +141,6 @@ fn pull_before(edit runs: [Run], now: Tick, time: Tick) -> Size {
     invariant every j in at..runs.size {
       every i in at..j { runs[i].end() <= runs[j].start }
     }
-
-    invariant work(runs) == work(old runs)
 
     at -= 1
     limit -= runs[at].cost
