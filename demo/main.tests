@@ -1,0 +1,15 @@
+import system { FakeLog, FakeStdout }
+
+test "the day's two mishaps raise alarms, and no value leaves its limits" {
+  var stdout = FakeStdout.new()
+  code = with Console = edit stdout, Log = FakeLog.new() { main() }
+  output = stdout.out.utf8_lossy()
+  expect code == 0
+  expect output.lines().filter(line => line.contains("ALARM")) == [
+    "14:45  ALARM: level can't be checked in time (booked 100 ms late)",
+    "20:02  ALARM: acidity has no reading, and drops to the fallback rate",
+  ]
+
+  // A day has 17,280 fallback periods, for each of three tasks.
+  expect output.contains("4060 runs, where the fallback rate takes 51840")
+}
