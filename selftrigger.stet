@@ -94,7 +94,10 @@ pub fn Kernel.new(fallback_period: Span) -> Kernel {
 pub fn Kernel.add(edit self, task: Task) -> TaskId fails Refusal {
   claim fails == (old @bookings().sum(run => run.cost) + task.cost > @fallback_period)
   claim if fails { identical(self, old self) }
-  claim if succeeds { @members[result].task == task }
+  claim if succeeds {
+    @members[result].task == task and @members[..result] == old @members
+  }
+
   claim none_is_later(old @bookings(), @bookings())
 
   if @table.load + task.cost > @fallback_period { fail :no_fallback_room }

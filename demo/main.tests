@@ -1,6 +1,6 @@
 import system { FakeLog, FakeStdout }
 
-test "the day's two mishaps raise alarms, and no value leaves its limits" {
+test "the day's two mishaps raise alarms, and no reading is outside its limits" {
   var stdout = FakeStdout.new()
   code = with Console = edit stdout, Log = FakeLog.new() { main() }
   output = stdout.out.utf8_lossy()
