@@ -13,3 +13,13 @@
 5. Unless there was an alarm, a value that keeps to its drift bound is still within its limits when its next run ends.
 6. There is always room for the fallback rate: a task that can wait a whole fallback period is always booked in time.
 7. The report's counts are what really happened.
+
+## Other rules
+- A value exactly on a limit is within its limits, but has no safe wait, so its alarm is `late`.
+- One drift bound covers both directions, and holds whatever the task's device is doing.
+- Of two runs that have to end at the same tick, the older booking goes first.
+- A run that was pulled earlier stays there, even if the room behind it becomes free.
+- A task's first run is booked as soon as there's room, and raises no alarm, as there's no reading yet.
+- A booking counts as moved each time that a collision pulls it earlier. So does a new one that gets an earlier start than it asked for.
+- The fixed rate that runs are saved against starts with each task's first run, and counts only runs that would have ended. Runs saved can be negative.
+- A task can't be changed or removed.
