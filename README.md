@@ -34,7 +34,7 @@ at 0 ms, read 26000
 at 599200 ms, read 26500
 at 898400 ms, read 26900
 at 957600 ms, read 26999
-alarm: task 0 is booked 1000 ticks too late
+alarm: task 0 is booked 1,000 ticks too late
 188 runs saved
 ```
 
@@ -58,7 +58,7 @@ demo/main.stet simulates a day in a reef tank, with a reservoir that runs dry an
     stet build demo/main.stet -o tmp/demo && tmp/demo
     stet build bench/main.stet -o tmp/bench && tmp/bench
 
-`complete` takes time in proportion to the number of tasks. On a crowded table, we measured about 25 ns with 4 tasks, 60 ns with 64, 0.8 µs with 1,024 and 140 µs with 100,000.
+`complete` takes time in proportion to the number of tasks. On a crowded table, we measured about 30 ns with 4 tasks, 60 ns with 64, 0.8 µs with 1,024 and 140 µs with 100,000.
 
 ## What's proved
 - Booked runs never overlap, none is in the past, and each task has exactly one.
