@@ -67,7 +67,7 @@ demo/main.stet simulates a day in a reef tank, with a reservoir that runs dry an
 - If a run starts within the safe wait, a value that keeps to its drift bound stays within its limits until that run ends. With one more tick of waiting, it might not.
 - `complete` returns an alarm exactly when there was no reading, or the run that it booked is past the safe wait.
 - A task that can wait for a whole fallback period never gets an alarm. After an alarm, the task's next run starts within one fallback period of its last.
-- A task is refused only if the costs wouldn't fit in the fallback period, and a refused call changes nothing.
+- A call is refused exactly when it has to be, says why, and changes nothing. For `add`, that's when the costs wouldn't fit in the fallback period. For `complete`, it's a run that isn't the next. For `idle_until`, it's a time in the past, or after a booked start. The last two also refuse to take the clock past its last tick.
 - `complete` always ends and never allocates. It can only panic if one of the report's 63-bit counts overflows.
 
 ## What's only tested

@@ -87,15 +87,21 @@ pub type Kernel {
 
 // Every task can always run once in each `fallback_period`, whatever the others ask for.
 pub fn Kernel.new(fallback_period: Span) -> Kernel {
+  claim result.fallback_period == fallback_period
+  claim result.now() == 0 and result.bookings().is_empty()
+
   Kernel { fallback_period, table: Timetable.new() }
 }
 
 // Adds a task. It has no reading yet, so its first run is booked as soon as there's room.
 pub fn Kernel.add(edit self, task: Task) -> TaskId fails Refusal {
   claim fails == (old @bookings().sum(run => run.cost) + task.cost > @fallback_period)
-  claim if fails { identical(self, old self) }
+  claim if fails { fails :no_fallback_room and identical(self, old self) }
+  claim @now() == old @now() and @fallback_period == old @fallback_period
   claim if succeeds {
-    @members[result].task == task and @members[..result] == old @members
+    @members[result].task == task
+      and @members[..result] == old @members
+      and @members.size == result + 1
   }
 
   claim none_is_later(old @bookings(), @bookings())
@@ -116,7 +122,11 @@ pub fn Kernel.now(self) -> Tick { @table.now }
 pub fn Kernel.bookings(self) -> [Run] { @table.runs }
 
 // The run to do next, or none if there are no tasks.
-pub fn Kernel.next(self) -> Run? { try @table.runs.first() }
+pub fn Kernel.next(self) -> Run? {
+  claim result == @bookings().first()
+
+  try @table.runs.first()
+}
 
 // Records that the next run was done, and books its task again. The reading is the one taken at
 // the run's start. If the sensor gave none, the task drops to the fallback rate.
@@ -127,7 +137,14 @@ pub fn Kernel.complete(edit self, run: Run, reading: Reading?) -> Alarm? fails R
   claim never allocates
   claim terminates
   claim never panics except [add_to_count]
-  claim fails == ((old self).next() != run or run.end() > last_tick)
+  claim if (old @bookings()).first() != run {
+    fails :not_next
+  } else if run.start + run.cost > last_tick {
+    fails :end_of_time
+  } else {
+    succeeds
+  }
+
   claim if fails { identical(self, old self) }
   claim @members == old @members and @fallback_period == old @fallback_period
   claim if succeeds {
@@ -183,7 +200,17 @@ fn alarm_cause(limits: Limits, reading: Reading?, ticks_late: Int) -> Cause? {
 pub fn Kernel.idle_until(edit self, time: Tick) fails Refusal {
   claim never allocates
   claim @bookings() == old @bookings() and @members == old @members
+  claim @fallback_period == old @fallback_period
   claim if succeeds { @now() == time } else { identical(self, old self) }
+  claim if time < old @now() {
+    fails :in_the_past
+  } else if any run in old @bookings() { run.start < time } {
+    fails :run_is_due
+  } else if time > last_tick {
+    fails :end_of_time
+  } else {
+    succeeds
+  }
 
   if time < @table.now { fail :in_the_past }
   if @next() is some(run) and run.start < time { fail :run_is_due }

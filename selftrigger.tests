@@ -94,6 +94,17 @@ test "a task that's added during a sleep starts no earlier than the clock" {
   expect kernel.layout() == "0@485 1@495"
 }
 
+test "a kernel of any size can sleep right up to its next run" {
+  task_count = each(1, 4, 50)
+  var kernel = Kernel.new(1 << 30)
+  for _ in 0..task_count { _ = kernel.add(task_costing(1)) }
+  for _ in 0..task_count { _ = kernel.step(none) }
+
+  expect kernel.idle_until((1 << 30) + 1) fails :run_is_due
+  kernel.idle_until(1 << 30)
+  expect kernel.now() == 1 << 30
+}
+
 test "the clock stops at its last tick, even after the longest wait" {
   var kernel = Kernel.new(100)
   expect kernel.idle_until(last_tick + 1) fails :end_of_time
