@@ -163,6 +163,11 @@ pub fn Kernel.complete(edit self, run: Run, reading: Reading?) -> Alarm? fails R
     }
   }
 
+  // An alarm says whose it is, when it was raised, and just what went wrong.
+  claim if succeeds and result is some(alarm) {
+    alarm.task == run.task and alarm.at == run.end() and @is_true_cause(alarm.cause, run, reading)
+  }
+
   // A task that can wait for a whole fallback period is never let down.
   claim if succeeds and reading is some(value) and @safe_wait(run.task, value) >= @fallback_period {
     result is none
@@ -187,6 +192,19 @@ pub fn Kernel.complete(edit self, run: Run, reading: Reading?) -> Alarm? fails R
   add_to_count(edit @alarms, 1)
   @last_alarm = Alarm { task: run.task, at: @table.now, cause }
   @last_alarm
+}
+
+// Whether `cause` is what went wrong, now that `run` has been completed with this reading.
+spec fn Kernel.is_true_cause(self, cause: Cause, run: Run, reading: Reading?) -> Bool {
+  value = reading else return cause is :no_reading
+  limits = @members[run.task].task.limits
+  if value < limits.low or value > limits.high { return cause is :outside_limits }
+
+  cause is :late(ticks) and ticks > 0 and every booked in @bookings() {
+    if booked.task == run.task {
+      booked.start == run.start + @safe_wait(run.task, value) + ticks
+    }
+  }
 }
 
 fn alarm_cause(limits: Limits, reading: Reading?, ticks_late: Int) -> Cause? {

@@ -58,6 +58,18 @@ test "a reading on a limit is late, and one past it is outside" {
   expect kernel.layout() == "0@30"
 }
 
+test "a late alarm gives the whole delay, however long" {
+  blocker_cost = each(2000, 1 << 30)
+  var kernel = kernel_with((1 << 31) - 1, [10, blocker_cost])
+  expect kernel.step(20) == Alarm { task: 0, at: 10, cause: :late(blocker_cost) }
+}
+
+test "a reading is outside its limits, however far" {
+  var kernel = kernel_with(100, [10])
+  reading = each(i32.min_value(), -201, 1_000_000, i32.max_value())
+  expect kernel.step(reading) == Alarm { task: 0, at: 10, cause: :outside_limits }
+}
+
 test "a task that's stuck outside its limits doesn't starve another" {
   var kernel = kernel_with(50, [7, 10]), starts = List<Int>()
   while kernel.next() is some(run) and run.start < 200 {
@@ -117,6 +129,9 @@ test "the clock stops at its last tick, even after the longest wait" {
 
 test "an alarm says what went wrong" {
   expect "{Alarm { task: 2, at: 9, cause: :late(1) }}" == "task 2 is booked 1 tick too late"
+  expect "{Alarm { task: 70_000, at: 9, cause: :late(4_000_000_000) }}"
+    == "task 70000 is booked 4,000,000,000 ticks too late"
+
   expect "{Alarm { task: 2, at: 9, cause: :outside_limits }}" == "task 2 is outside its limits"
   expect "{Alarm { task: 2, at: 9, cause: :no_reading }}" == "task 2 has no reading"
 }
