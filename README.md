@@ -63,6 +63,7 @@ demo/main.stet simulates a day in a reef tank, with a reservoir that runs dry an
 ## What's proved
 - Booked runs never overlap, none is in the past, and each task has exactly one.
 - Booking a run leaves every other task's run where it was, or moves it earlier.
+- No run is pulled further than it has to be. Runs go in the order of their deadlines, and one that was moved ends just as the next starts. If the slot that a task asks for is free, it gets it, and nothing moves.
 - With other inputs equal, a reading nearer its limit never gets a longer safe wait. Nor does it get a later booking, whatever it collides with.
 - If a run starts within the safe wait, a value that keeps to its drift bound stays within its limits until that run ends. With one more tick of waiting, it might not.
 - `complete` returns an alarm exactly when there was no reading, or the run that it booked is past the safe wait. The alarm has the right task, time and cause, and `late` has the exact number of ticks.
@@ -71,7 +72,7 @@ demo/main.stet simulates a day in a reef tank, with a reservoir that runs dry an
 - `complete` always ends and never allocates. It can only panic if one of the report's 63-bit counts overflows.
 
 ## What's only tested
-- A run is late only if no order of the bookings could fit it, it then gets the soonest start possible, and no run is moved further than it has to be. These are compared with a search of every order, on tables of up to five tasks.
+- A run is late only if no order of the bookings could fit it, and it then gets the soonest start possible. These are compared with a search of every order, on tables of up to five tasks.
 - The report's counts are compared with a plain version of the kernel, in tests/model.tests.
 
 The ranges of a task's numbers, such as `low <= high`, are checked at run time where you build it, and a bad one panics. NOTES.md has the choices that were made where the specification is silent.

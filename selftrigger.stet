@@ -10,7 +10,7 @@ must only panic explicitly
 part laws
 
 import ./task
-import ./timetable { Timetable, last_tick, none_is_later }
+import ./timetable { Timetable, is_fitted_in, is_free, last_tick, none_is_later }
 
 pub type Span = task.Span
 pub type Reading = task.Reading
@@ -105,6 +105,11 @@ pub fn Kernel.add(edit self, task: Task) -> TaskId fails Refusal {
   }
 
   claim none_is_later(old @bookings(), @bookings())
+  claim if succeeds {
+    every booked in @bookings() {
+      if booked.task == result { is_fitted_in(booked, old @bookings(), @bookings()) }
+    }
+  }
 
   if @table.load + task.cost > @fallback_period { fail :no_fallback_room }
 
@@ -163,6 +168,23 @@ pub fn Kernel.complete(edit self, run: Run, reading: Reading?) -> Alarm? fails R
     }
   }
 
+  // No run is pulled further than it has to be, whether it's the new one or an old one.
+  claim if succeeds {
+    every booked in @bookings() {
+      spec asked = Run { ..run, start: max(@latest_start(run, reading), booked.start) }
+      if booked.task == run.task { is_fitted_in(asked, (old @bookings())[1..], @bookings()) }
+    }
+  }
+
+  // Without a collision, the task gets just the start that it asked for, and nothing else moves.
+  claim if succeeds {
+    spec start = @latest_start(run, reading)
+    spec others = (old @bookings())[1..]
+    if is_free(others, run.end(), start, run.cost) {
+      @bookings().has(Run { ..run, start }) and every other in others { @bookings().has(other) }
+    }
+  }
+
   // An alarm says whose it is, when it was raised, and just what went wrong.
   claim if succeeds and result is some(alarm) {
     alarm.task == run.task and alarm.at == run.end() and @is_true_cause(alarm.cause, run, reading)
@@ -194,6 +216,11 @@ pub fn Kernel.complete(edit self, run: Run, reading: Reading?) -> Alarm? fails R
   @last_alarm
 }
 
+// The start that a task asks for, when `run` takes this reading.
+spec fn Kernel.latest_start(self, run: Run, reading: Reading?) -> Int {
+  run.start + if reading is some(value) { @safe_wait(run.task, value) } else { @fallback_period }
+}
+
 // Whether `cause` is what went wrong, now that `run` has been completed with this reading.
 spec fn Kernel.is_true_cause(self, cause: Cause, run: Run, reading: Reading?) -> Bool {
   value = reading else return cause is :no_reading
@@ -201,9 +228,7 @@ spec fn Kernel.is_true_cause(self, cause: Cause, run: Run, reading: Reading?) ->
   if value < limits.low or value > limits.high { return cause is :outside_limits }
 
   cause is :late(ticks) and ticks > 0 and every booked in @bookings() {
-    if booked.task == run.task {
-      booked.start == run.start + @safe_wait(run.task, value) + ticks
-    }
+    if booked.task == run.task { booked.start == @latest_start(run, reading) + ticks }
   }
 }
 

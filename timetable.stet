@@ -48,6 +48,7 @@ pub fn Timetable.add(edit self, task: TaskId, cost: Span) -> Booking {
   claim @runs.has(Run { task, start: result.start, cost })
   claim result.start <= @now + old @load
   claim none_is_later(old @runs, @runs)
+  claim is_fitted_in(Run { task, start: result.start, cost }, old @runs, @runs)
 
   @runs.insert(0, Run { task, start: @now, cost })
   @load += cost
@@ -65,6 +66,11 @@ pub fn Timetable.rebook_first(edit self, latest: Int) -> Booking {
   claim result.start <= max(latest, first.start + @load)
   claim result.start == (old self).start_if_rebooked(latest)
   claim none_is_later((old @runs)[1..], @runs)
+  claim if is_free((old @runs)[1..], @now, latest, first.cost) {
+    result.start == latest and every other in (old @runs)[1..] { @runs.has(other) }
+  }
+
+  claim is_fitted_in(Run { ..first, start: max(latest, result.start) }, (old @runs)[1..], @runs)
 
   @now = @runs[0].end()
   move_first(edit @runs, @now, latest)
@@ -89,12 +95,37 @@ fn move_first(edit runs: [Run], now: Tick, latest: Int) -> Booking {
   claim result.start <= max(latest, now + work(others))
   claim result.start == find_spot(others, now, (old runs)[0].cost, latest).start
   claim none_is_later(others, runs)
+  claim if is_free(others, now, latest, (old runs)[0].cost) {
+    result.start == latest and every other in others { runs.has(other) }
+  }
+
+  claim is_fitted_in(Run { ..(old runs)[0], start: max(latest, result.start) }, others, runs)
 
   first = runs[0]
   spot = find_spot(runs[1..], now, first.cost, latest)
   runs.copy_items(1, 0, spot.after)
   runs[spot.after] = Run { ..first, start: spot.start }
-  Booking { start: spot.start, pulled: pull_before(edit runs[..spot.after], now, spot.start) }
+  pulled = pull_before(edit runs[..spot.after], now, spot.start)
+
+  spec asked = Run { ..first, start: max(latest, spot.start) }
+  prove every i in 0..spot.after { others[i].end() <= asked.end() }
+  prove every i in spot.after..others.size { others[i].end() > asked.end() }
+  prove others[..spot.after].count(run => run.end() <= asked.end()) == spot.after
+  prove others[spot.after..].count(run => run.end() <= asked.end()) == 0
+  prove others.count(run => run.end() <= asked.end()) == spot.after
+  prove if is_free(others, now, latest, first.cost) {
+    spot.start == latest and every i in 0..spot.after { runs[i] == others[i] }
+  } by {
+    work_fits(others, now)
+    prove every i in 0..spot.after { others[i].end() <= latest }
+    prove spot.start == latest
+    prove every i in 0..spot.after { runs[i] == others[i] } by {
+      if spot.after > 0 { prove others[spot.after - 1].end() <= spot.start }
+    }
+  }
+
+  prove every i in spot.after..others.size { runs[i + 1] == others[i] }
+  Booking { start: spot.start, pulled }
 }
 
 // The new run goes ahead of the first run that both ends after it has to and leaves room for it.
@@ -130,6 +161,10 @@ fn pull_before(edit runs: [Run], now: Tick, time: Tick) -> Size {
   proved require is_in_order(runs, now) and now + work(runs) <= time
   claim is_in_order(runs, now) and work(runs) == work(old runs)
   claim every i, run in runs { run.end() <= time and is_no_later(run, (old runs)[i]) }
+  claim if every run in old runs { run.end() <= time } { runs == old runs }
+  claim every i, run in runs {
+    run.end() == min((old runs)[i].end(), if i + 1 < runs.size { runs[i + 1].start } else { time })
+  }
 
   var limit: Int = time, at = runs.size
   while at > 0 and runs[at - 1].end() > limit {
@@ -140,6 +175,11 @@ fn pull_before(edit runs: [Run], now: Tick, time: Tick) -> Size {
 
     invariant every j in at..runs.size {
       every i in at..j { runs[i].end() <= runs[j].start }
+    }
+
+    invariant limit == if at < runs.size { runs[at].start } else { time }
+    invariant every i in at..runs.size {
+      runs[i].end() == if i + 1 < runs.size { runs[i + 1].start } else { time }
     }
 
     at -= 1
@@ -154,6 +194,13 @@ pub proof fn sooner_is_never_booked_later(table: Timetable, sooner: Int, later: 
   require table.runs.size > 0, table.runs[0].end() <= last_tick, sooner <= later <= max_start
 
   claim table.start_if_rebooked(sooner) <= table.start_if_rebooked(later)
+}
+
+// The runs ahead of each one fit between `now` and its start.
+proof fn work_fits(runs: [Run], now: Int) {
+  require is_in_order(runs, now)
+
+  claim every i, run in runs { now + work(runs[..i]) <= run.start }
 }
 
 spec fn goes_ahead_of(others: [Run], at: Int, now: Int, cost: Int, latest: Int) -> Bool {
@@ -188,4 +235,24 @@ pub spec fn none_is_later(before: [Run], after: [Run]) -> Bool {
   every booked in before {
     any run in after { is_no_later(run, booked) }
   }
+}
+
+// Whether `after` is `others` with `asked` put among them, and nothing moved further than it has
+// to be. The runs go in the order of the ends that they asked for, with the new one last in a tie.
+pub spec fn is_fitted_in(asked: Run, others: [Run], after: [Run]) -> Bool {
+  place = others.count(run => run.end() <= asked.end())
+  is_as_late_as_possible(others[..place] + [asked] + others[place..], after)
+}
+
+// Each run starts when it wanted to, or else just in time to end as the next one starts.
+pub spec fn is_as_late_as_possible(wanted: [Run], runs: [Run]) -> Bool {
+  runs.size == wanted.size and every i, run in runs {
+    is_no_later(run, wanted[i])
+      and (run.start == wanted[i].start or (i + 1 < runs.size and run.end() == runs[i + 1].start))
+  }
+}
+
+// Whether a run could start at `start` without a collision.
+pub spec fn is_free(runs: [Run], now: Int, start: Int, cost: Int) -> Bool {
+  now <= start and every run in runs { run.end() <= start or start + cost <= run.start }
 }

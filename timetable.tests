@@ -31,6 +31,16 @@ test "a collision pulls a chain of runs, as far as the first gap that absorbs it
   expect table.layout() == "1@10 2@28 3@33 0@38"
 }
 
+test "a long chain is pulled just far enough, and the runs ahead of it stay put" {
+  length = each(9, 100, 3000)
+  var table = table_of(5, [(100, 10)] + List.filled_by(length, at => (200 + 10 * at, 10)))
+  end = 200 + 10 * length
+  expect table.rebook_first(end - 3) == Booking { start: end - 3, pulled: length }
+
+  chain = List.filled_by(length, at => 197 + 10 * at)
+  expect table.runs.map(run => Int(run.start)) == [100] + chain + [end - 3]
+}
+
 test "of two runs that have to end together, the older booking goes first" {
   var table = table_of(5, [(20, 5)])
   expect table.rebook_first(20) == Booking { start: 20, pulled: 1 }
