@@ -10,7 +10,7 @@ must only panic explicitly
 part laws
 
 import ./task
-import ./timetable { Timetable, is_fitted_in, is_free, last_tick, none_is_later }
+import ./timetable { Timetable, count_moved, is_fitted_in, is_free, last_tick, none_is_later }
 
 pub type Span = task.Span
 pub type Reading = task.Reading
@@ -66,7 +66,11 @@ pub data Report {
 }
 
 // It's negative if the tasks have needed more than the fallback rate.
-pub fn Report.runs_saved(self) -> Int { @fallback_runs - @runs }
+pub fn Report.runs_saved(self) -> Int {
+  claim @runs + result == @fallback_runs
+
+  @fallback_runs - @runs
+}
 
 type Member { task: Task, first_run_end: Tick }
 
@@ -89,6 +93,8 @@ pub type Kernel {
 pub fn Kernel.new(fallback_period: Span) -> Kernel {
   claim result.fallback_period == fallback_period
   claim result.now() == 0 and result.bookings().is_empty()
+  claim result.runs == 0 and result.bookings_moved == 0
+  claim result.alarms == 0 and result.last_alarm is none
 
   Kernel { fallback_period, table: Timetable.new() }
 }
@@ -107,9 +113,15 @@ pub fn Kernel.add(edit self, task: Task) -> TaskId fails Refusal {
   claim none_is_later(old @bookings(), @bookings())
   claim if succeeds {
     every booked in @bookings() {
-      if booked.task == result { is_fitted_in(booked, old @bookings(), @bookings()) }
+      if booked.task == result {
+        is_fitted_in(booked, old @bookings(), @bookings())
+          and @members[result].first_run_end == booked.end()
+      }
     }
   }
+
+  claim @bookings_moved == old @bookings_moved + count_moved(old @bookings(), @bookings())
+  claim @runs == old @runs and @alarms == old @alarms and @last_alarm == old @last_alarm
 
   if @table.load + task.cost > @fallback_period { fail :no_fallback_room }
 
@@ -200,6 +212,23 @@ pub fn Kernel.complete(edit self, run: Run, reading: Reading?) -> Alarm? fails R
     @bookings().has(Run { ..run, start: (old @table).start_if_rebooked(latest) })
   }
 
+  // The counts go up by just what happened.
+  claim if succeeds {
+    @runs == old @runs + 1
+      and @alarms == old @alarms + Int(result is not none)
+      and @last_alarm == if result is none { old @last_alarm } else { result }
+  }
+
+  claim if succeeds {
+    every booked in @bookings() {
+      spec old_moved = count_moved((old @bookings())[1..], @bookings())
+      spec new_moved = Int(booked.start < @latest_start(run, reading))
+      if booked.task == run.task {
+        @bookings_moved == old @bookings_moved + old_moved + new_moved
+      }
+    }
+  }
+
   if @next() != run { fail :not_next }
   if run.end() > last_tick { fail :end_of_time }
 
@@ -242,8 +271,8 @@ fn alarm_cause(limits: Limits, reading: Reading?, ticks_late: Int) -> Cause? {
 // is booked in time that has already been slept through.
 pub fn Kernel.idle_until(edit self, time: Tick) fails Refusal {
   claim never allocates
-  claim @bookings() == old @bookings() and @members == old @members
-  claim @fallback_period == old @fallback_period
+  claim @bookings() == old @bookings()
+  claim identical(self, Kernel { ..old self, table: @table })
   claim if succeeds { @now() == time } else { identical(self, old self) }
   claim if time < old @now() {
     fails :in_the_past
@@ -264,6 +293,11 @@ pub fn Kernel.idle_until(edit self, time: Tick) fails Refusal {
 
 // Counts up to `now()`. To include the sleep since the last run, call `idle_until` first.
 pub fn Kernel.report(self) -> Report {
+  claim result.runs == @runs and result.bookings_moved == @bookings_moved
+  claim result.alarms == @alarms and result.last_alarm == @last_alarm
+  claim result.fallback_runs
+    == @members.sum(member => member.fallback_runs(@fallback_period, @now()))
+
   var fallback_runs: Count = 0
   for member in @members {
     add_to_count(edit fallback_runs, member.fallback_runs(@fallback_period, @table.now))
@@ -279,6 +313,10 @@ pub fn Kernel.report(self) -> Report {
 }
 
 fn Member.fallback_runs(self, period: Span, now: Tick) -> Count {
+  // Of the runs at the fallback rate, the last one that's counted has ended, and the next hasn't.
+  claim result == 0 or @first_run_end + (result - 1) * period <= now
+  claim now < @first_run_end + result * period
+
   if now < @first_run_end { 0 } else { (now - @first_run_end) / period + 1 }
 }
 

@@ -169,3 +169,24 @@ test "the report counts old and new bookings that moved, and keeps the last alar
   expect kernel.report()
     == Report { runs: 5, fallback_runs: 6, bookings_moved: 3, alarms: 1, last_alarm: alarm }
 }
+
+test "the report counts every booking in a long chain" {
+  length = each(9, 300)
+  var kernel = kernel_with(1000, List.filled(length + 1, 1))
+
+  // Each task asks to run at tick 4,000, and so pulls all those that asked before it.
+  for at in 0..=length {
+    before = kernel.report().bookings_moved
+    expect kernel.step(i32(4001 - at)) is none
+    expect kernel.report().bookings_moved == before + at
+  }
+}
+
+test "the runs saved in a long sleep can go past 32 bits" {
+  var kernel = Kernel.new(2)
+  limits = Limits { low: -1000, high: 1000 }
+  _ = kernel.add(Task { limits, drift: Drift { amount: 1, per: 1_000_000_000 }, cost: 1 })
+  expect kernel.step(0) is none
+  kernel.idle_until(999_999_999_999)
+  expect kernel.report().runs_saved() == 499_999_999_999
+}

@@ -49,6 +49,7 @@ pub fn Timetable.add(edit self, task: TaskId, cost: Span) -> Booking {
   claim result.start <= @now + old @load
   claim none_is_later(old @runs, @runs)
   claim is_fitted_in(Run { task, start: result.start, cost }, old @runs, @runs)
+  claim result.pulled == count_moved(old @runs, @runs)
 
   @runs.insert(0, Run { task, start: @now, cost })
   @load += cost
@@ -66,6 +67,7 @@ pub fn Timetable.rebook_first(edit self, latest: Int) -> Booking {
   claim result.start <= max(latest, first.start + @load)
   claim result.start == (old self).start_if_rebooked(latest)
   claim none_is_later((old @runs)[1..], @runs)
+  claim result.pulled == count_moved((old @runs)[1..], @runs)
   claim if is_free((old @runs)[1..], @now, latest, first.cost) {
     result.start == latest and every other in (old @runs)[1..] { @runs.has(other) }
   }
@@ -95,6 +97,7 @@ fn move_first(edit runs: [Run], now: Tick, latest: Int) -> Booking {
   claim result.start <= max(latest, now + work(others))
   claim result.start == find_spot(others, now, (old runs)[0].cost, latest).start
   claim none_is_later(others, runs)
+  claim result.pulled == count_moved(others, runs)
   claim if is_free(others, now, latest, (old runs)[0].cost) {
     result.start == latest and every other in others { runs.has(other) }
   }
@@ -110,9 +113,7 @@ fn move_first(edit runs: [Run], now: Tick, latest: Int) -> Booking {
   spec asked = Run { ..first, start: max(latest, spot.start) }
   prove every i in 0..spot.after { others[i].end() <= asked.end() }
   prove every i in spot.after..others.size { others[i].end() > asked.end() }
-  prove others[..spot.after].count(run => run.end() <= asked.end()) == spot.after
-  prove others[spot.after..].count(run => run.end() <= asked.end()) == 0
-  prove others.count(run => run.end() <= asked.end()) == spot.after
+  proof count_of_stretch(others, run => run.end() <= asked.end(), 0, spot.after)
   prove if is_free(others, now, latest, first.cost) {
     spot.start == latest and every i in 0..spot.after { runs[i] == others[i] }
   } by {
@@ -125,6 +126,12 @@ fn move_first(edit runs: [Run], now: Tick, latest: Int) -> Booking {
   }
 
   prove every i in spot.after..others.size { runs[i + 1] == others[i] }
+
+  spec first_pulled = spot.after - pulled
+  prove every i in 0..first_pulled { runs.has(others[i]) }
+  prove every i in first_pulled..spot.after { not runs.has(others[i]) }
+  prove every i in spot.after..others.size { runs.has(others[i]) }
+  proof count_of_stretch(others, run => not runs.has(run), first_pulled, spot.after)
   Booking { start: spot.start, pulled }
 }
 
@@ -161,6 +168,9 @@ fn pull_before(edit runs: [Run], now: Tick, time: Tick) -> Size {
   proved require is_in_order(runs, now) and now + work(runs) <= time
   claim is_in_order(runs, now) and work(runs) == work(old runs)
   claim every i, run in runs { run.end() <= time and is_no_later(run, (old runs)[i]) }
+  claim result <= runs.size
+    and every i, run in runs { (run == (old runs)[i]) == (i < runs.size - result) }
+
   claim if every run in old runs { run.end() <= time } { runs == old runs }
   claim every i, run in runs {
     run.end() == min((old runs)[i].end(), if i + 1 < runs.size { runs[i + 1].start } else { time })
@@ -177,6 +187,7 @@ fn pull_before(edit runs: [Run], now: Tick, time: Tick) -> Size {
       every i in at..j { runs[i].end() <= runs[j].start }
     }
 
+    invariant every i in at..runs.size { runs[i].start < (old runs)[i].start }
     invariant limit == if at < runs.size { runs[at].start } else { time }
     invariant every i in at..runs.size {
       runs[i].end() == if i + 1 < runs.size { runs[i + 1].start } else { time }
@@ -201,6 +212,22 @@ proof fn work_fits(runs: [Run], now: Int) {
   require is_in_order(runs, now)
 
   claim every i, run in runs { now + work(runs[..i]) <= run.start }
+}
+
+proof fn count_of_stretch(runs: [Run], is_counted: fn(Run) -> Bool, from: Int, to: Int) {
+  require 0 <= from <= to <= runs.size
+  require every i, run in runs { is_counted(run) == (from <= i < to) }
+
+  claim runs.count(is_counted) == to - from
+
+  if runs.size > 0 {
+    count_of_stretch(
+      runs[..runs.size - 1],
+      is_counted,
+      min(from, runs.size - 1),
+      min(to, runs.size - 1),
+    )
+  }
 }
 
 spec fn goes_ahead_of(others: [Run], at: Int, now: Int, cost: Int, latest: Int) -> Bool {
@@ -255,4 +282,9 @@ pub spec fn is_as_late_as_possible(wanted: [Run], runs: [Run]) -> Bool {
 // Whether a run could start at `start` without a collision.
 pub spec fn is_free(runs: [Run], now: Int, start: Int, cost: Int) -> Bool {
   now <= start and every run in runs { run.end() <= start or start + cost <= run.start }
+}
+
+// How many runs of `before` are no longer where they were.
+pub spec fn count_moved(before: [Run], after: [Run]) -> Int {
+  before.count(run => not after.has(run))
 }
