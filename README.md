@@ -67,13 +67,13 @@ demo/main.stet simulates a day in a reef tank, with a reservoir that runs dry an
 - With other inputs equal, a reading nearer its limit never gets a longer safe wait. Nor does it get a later booking, whatever it collides with.
 - If a run starts within the safe wait, a value that keeps to its drift bound stays within its limits until that run ends. With one more tick of waiting, it might not.
 - `complete` returns an alarm exactly when there was no reading, or the run that it booked is past the safe wait. The alarm has the right task, time and cause, and `late` has the exact number of ticks.
+- A run is late only if no order of the bookings could fit it without delaying one of them. It then gets the soonest start that any order allows, as a new task's first run does. A booking that was pulled earlier counts as due at its new time.
 - A task that can wait for a whole fallback period never gets an alarm. After an alarm, the task's next run starts within one fallback period of its last.
 - A call is refused exactly when it has to be, says why, and changes nothing. For `add`, that's when the costs wouldn't fit in the fallback period. For `complete`, it's a run that isn't the next. For `idle_until`, it's a time in the past, or after a booked start. The last two also refuse to take the clock past its last tick.
 - Each call adds just what happened to the report's counts of runs, bookings moved and alarms, and the last alarm is the last that was returned. The runs that the fallback rate would have made are counted exactly, from where each task's first run was booked.
 - `complete` always ends and never allocates. It can only panic if one of the report's 63-bit counts overflows.
 
 ## What's only tested
-- A run is late only if no order of the bookings could fit it, and it then gets the soonest start possible. These are compared with a search of every order, on tables of up to five tasks.
 - Whole sequences of calls are compared with a plain version of the kernel, in tests/model.tests.
 
 The ranges of a task's numbers, such as `low <= high`, are checked at run time where you build it, and a bad one panics. NOTES.md has the choices that were made where the specification is silent.

@@ -36,3 +36,55 @@ fn nearer_is_never_booked_later(
     }
   )
 }
+
+// Take any way of booking the task again, at `start`, with the other runs in any order but none of
+// them later. If that would be in time, so is the kernel's booking, and a reading raises no alarm.
+// If it would be late, the kernel's is no later.
+fn no_plan_beats_complete(
+  kernel: Kernel,
+  run: Run,
+  reading: Reading?,
+  start: Tick,
+  plan: [Run],
+) -> ProofOnly<Bool> {
+  proved require kernel.next() == run and run.end() <= last_tick
+  proved require is_plan(plan, kernel.bookings()[1..], Run { ..run, start }, run.end())
+  claim succeeds and result
+
+  var after = copy kernel
+  alarm = after.complete(run, reading)
+
+  spec latest = kernel.latest_start(run, reading)
+  proof timetable.no_plan_does_better(
+    kernel.bookings()[1..],
+    run.end(),
+    Run { ..run, start },
+    latest,
+    plan,
+  )
+
+  proof_only(
+    (if reading is not none and start <= latest { alarm is none })
+      and every booked in after.bookings() {
+        if booked.task == run.task { booked.start <= max(latest, start) }
+      }
+  )
+}
+
+// No way of making room for a new task would let its first run start sooner.
+fn no_plan_beats_add(kernel: Kernel, task: Task, first: Run, plan: [Run]) -> ProofOnly<Bool> {
+  proved require kernel.table.load + task.cost <= kernel.fallback_period
+  proved require first.cost == task.cost and is_plan(plan, kernel.bookings(), first, kernel.now())
+  claim succeeds and result
+
+  var after = copy kernel
+  id = after.add(task)
+
+  proof timetable.no_plan_does_better(kernel.bookings(), kernel.now(), first, kernel.now(), plan)
+
+  proof_only(
+    every booked in after.bookings() {
+      if booked.task == id { booked.start <= first.start }
+    }
+  )
+}

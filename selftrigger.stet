@@ -10,7 +10,9 @@ must only panic explicitly
 part laws
 
 import ./task
-import ./timetable { Timetable, count_moved, is_fitted_in, is_free, last_tick, none_is_later }
+import ./timetable {
+  Timetable, count_moved, is_fitted_in, is_free, is_plan, last_tick, none_is_later,
+}
 
 pub type Span = task.Span
 pub type Reading = task.Reading
@@ -120,6 +122,11 @@ pub fn Kernel.add(edit self, task: Task) -> TaskId fails Refusal {
     }
   }
 
+  claim if succeeds {
+    @bookings()
+      .has(Run { task: result, start: (old @table).start_if_added(task.cost), cost: task.cost })
+  }
+
   claim @bookings_moved == old @bookings_moved + count_moved(old @bookings(), @bookings())
   claim @runs == old @runs and @alarms == old @alarms and @last_alarm == old @last_alarm
 
@@ -207,8 +214,8 @@ pub fn Kernel.complete(edit self, run: Run, reading: Reading?) -> Alarm? fails R
     result is none
   }
 
-  claim if succeeds and reading is some(value) {
-    spec latest = run.start + @safe_wait(run.task, value)
+  claim if succeeds {
+    spec latest = @latest_start(run, reading)
     @bookings().has(Run { ..run, start: (old @table).start_if_rebooked(latest) })
   }
 

@@ -50,6 +50,18 @@ test "a run that only just fits raises no alarm" {
   expect kernel.layout() == "1@10 0@30"
 }
 
+test "a run that fits only if every other is pulled raises no alarm, and a tick less does" {
+  var kernel = kernel_with(1000, List.filled(41, 10))
+
+  // The others are booked back to back from tick 415, and task 40 is about to run from tick 400.
+  for _ in 0..40 { expect kernel.step(425) is none }
+
+  var hurried = copy kernel
+  expect hurried.step(419) == Alarm { task: 40, at: 410, cause: :late(1) }
+  expect kernel.step(420) is none
+  expect kernel.bookings().map(run => Int(run.start)) == List.filled_by(41, at => 410 + 10 * at)
+}
+
 test "a reading on a limit is late, and one past it is outside" {
   var kernel = kernel_with(100, [10])
   expect kernel.step(0) == Alarm { task: 0, at: 10, cause: :late(20) }

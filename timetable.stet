@@ -3,6 +3,8 @@
 // A booked run may be pulled earlier but never pushed later, so its end is its deadline. Runs that
 // are kept in order of deadline fit whenever any order would, so no other order is ever tried.
 
+part proofs/timetable
+
 import ./task { Span }
 
 // The clock can't pass this. It leaves room in an Int for the longest safe wait.
@@ -47,6 +49,7 @@ pub fn Timetable.add(edit self, task: TaskId, cost: Span) -> Booking {
   claim @now == old @now and @load == old @load + cost and @runs.size == old @runs.size + 1
   claim @runs.has(Run { task, start: result.start, cost })
   claim result.start <= @now + old @load
+  claim result.start == (old self).start_if_added(cost)
   claim none_is_later(old @runs, @runs)
   claim is_fitted_in(Run { task, start: result.start, cost }, old @runs, @runs)
   claim result.pulled == count_moved(old @runs, @runs)
@@ -207,35 +210,16 @@ pub proof fn sooner_is_never_booked_later(table: Timetable, sooner: Int, later: 
   claim table.start_if_rebooked(sooner) <= table.start_if_rebooked(later)
 }
 
-// The runs ahead of each one fit between `now` and its start.
-proof fn work_fits(runs: [Run], now: Int) {
-  require is_in_order(runs, now)
-
-  claim every i, run in runs { now + work(runs[..i]) <= run.start }
-}
-
-proof fn count_of_stretch(runs: [Run], is_counted: fn(Run) -> Bool, from: Int, to: Int) {
-  require 0 <= from <= to <= runs.size
-  require every i, run in runs { is_counted(run) == (from <= i < to) }
-
-  claim runs.count(is_counted) == to - from
-
-  if runs.size > 0 {
-    count_of_stretch(
-      runs[..runs.size - 1],
-      is_counted,
-      min(from, runs.size - 1),
-      min(to, runs.size - 1),
-    )
-  }
-}
-
 spec fn goes_ahead_of(others: [Run], at: Int, now: Int, cost: Int, latest: Int) -> Bool {
   others[at].end() > latest + cost and now + work(others[..at]) + cost <= others[at].start
 }
 
 pub spec fn Timetable.start_if_rebooked(self, latest: Int) -> Int {
   find_spot(@runs[1..], @runs[0].end(), @runs[0].cost, latest).start
+}
+
+pub spec fn Timetable.start_if_added(self, cost: Span) -> Int {
+  find_spot(@runs, @now, cost, @now).start
 }
 
 pub spec fn work(runs: [Run]) -> Int { runs.sum(run => run.cost) }
@@ -287,4 +271,21 @@ pub spec fn is_free(runs: [Run], now: Int, start: Int, cost: Int) -> Bool {
 // How many runs of `before` are no longer where they were.
 pub spec fn count_moved(before: [Run], after: [Run]) -> Int {
   before.count(run => not after.has(run))
+}
+
+// Whether `plan` gives each of `others` a start that's no later, so as to leave room for `new`. The
+// starts can be in any order, but none is before `now`.
+pub spec fn is_plan(plan: [Run], others: [Run], new: Run, now: Int) -> Bool {
+  plan.size == others.size
+    and (every i, run in plan { now <= run.start and is_no_later(run, others[i]) })
+    and now <= new.start
+    and are_separate(plan + [new])
+}
+
+pub spec fn are_separate(runs: [Run]) -> Bool {
+  every j in 0..runs.size {
+    every i in 0..j {
+      runs[i].end() <= runs[j].start or runs[j].end() <= runs[i].start
+    }
+  }
 }
