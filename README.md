@@ -65,7 +65,7 @@ demo/main.stet simulates a day in a reef tank, with a reservoir that runs dry an
 - Booking a run leaves every other task's run where it was, or moves it earlier.
 - No run is pulled further than it has to be. Runs go in the order of their deadlines, and one that was moved ends just as the next starts. If the slot that a task asks for is free, it gets it, and nothing moves.
 - With other inputs equal, a reading nearer its limit never gets a longer safe wait. Nor does it get a later booking, whatever it collides with.
-- If a run starts within the safe wait, a value that keeps to its drift bound stays within its limits until that run ends. With one more tick of waiting, it might not.
+- If a reading raises no alarm, a value that keeps to its drift bound stays within its limits until the task's next run ends, whatever calls come in between. With one tick more than the safe wait, it might not.
 - `complete` returns an alarm exactly when there was no reading, or the run that it booked is past the safe wait. The alarm has the right task, time and cause, and `late` has the exact number of ticks.
 - A run is late only if no order of the bookings could fit it without delaying one of them. It then gets the soonest start that any order allows, as a new task's first run does. A booking that was pulled earlier counts as due at its new time.
 - A task that can wait for a whole fallback period never gets an alarm. After an alarm, the task's next run starts within one fallback period of its last.

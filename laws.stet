@@ -88,3 +88,48 @@ fn no_plan_beats_add(kernel: Kernel, task: Task, first: Run, plan: [Run]) -> Pro
     }
   )
 }
+
+// Every call that can change a kernel. Add any new one here, so that the next law covers it.
+type Call = add(Task) | complete(Run, Reading?) | idle_until(Tick)
+
+// A task takes a reading and gets no alarm. Any calls may follow, even ones that are refused, up to
+// and including the one that completes the task's next run. If the value could have drifted to
+// `value` by a `time` that the clock has then reached, that's within the task's limits.
+fn a_promise_is_kept(
+  kernel: Kernel,
+  run: Run,
+  reading: Reading,
+  calls: [Call],
+  time: Tick,
+  value: Int,
+) -> ProofOnly<Bool> {
+  proved require kernel.next() == run and run.end() <= last_tick
+  claim succeeds and result
+
+  var after = copy kernel
+  if after.complete(run, reading) is not none { return proof_only(true) }
+
+  spec watched = kernel.members[run.task].task
+  spec promised = Run { ..run, start: kernel.latest_start(run, reading) }
+  for call in calls {
+    invariant any booked in after.bookings() { timetable.is_no_later(booked, promised) }
+
+    match call {
+      :add(other) => _ = after.add(other) catch _ { continue }
+      :idle_until(until) => after.idle_until(until) catch _ { continue }
+      :complete(other, its_reading) => {
+        _ = after.complete(other, its_reading) catch _ { continue }
+        if other.task == run.task { break }
+      }
+    }
+  }
+
+  prove after.now() <= promised.end()
+  spec could_reach =
+    run.start <= time <= after.now() and watched.drift.allows(reading, value, time - run.start)
+  prove if could_reach { watched.limits.low <= value <= watched.limits.high } by {
+    task.the_wait_is_safe(watched, reading, value, time - run.start)
+  }
+
+  proof_only(if could_reach { watched.limits.low <= value <= watched.limits.high })
+}

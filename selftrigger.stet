@@ -91,6 +91,16 @@ pub type Kernel {
   // This is the room that's kept for the fallback rate.
   claim @table.load <= @fallback_period
 
+  // No call, even one that's written later, can turn the clock back or change a task. Nor can it
+  // delay or drop a booking, unless it counts that run as done.
+  claim every pub method {
+    spec done = @runs - old @runs
+    @now() >= old @now()
+      and (old @members).is_prefix_of(@members)
+      and 0 <= done <= (old @bookings()).size
+      and none_is_later((old @bookings())[done..], @bookings())
+  }
+
 // Every task can always run once in each `fallback_period`, whatever the others ask for.
 pub fn Kernel.new(fallback_period: Span) -> Kernel {
   claim result.fallback_period == fallback_period
