@@ -1,9 +1,8 @@
 // Compares the kernel with a plain version that counts ticks one at a time, and shares no code
 // with it.
 
+import random
 import selftrigger { Alarm, Cause, Drift, Kernel, Limits, Report, Run, Task }
-
-const fallback_period = 16
 
 type Cost = Int where 1 <= it <= 6
 type Rate = Int where 1 <= it <= 4
@@ -11,6 +10,7 @@ type Level = Int where -2 <= it <= 42
 type Step = add(Cost, Rate, Rate) | read(Level) | lose_reading | idle(Rate)
 
 type Model {
+  fallback_period: Int,
   now: Int = 0,
   tasks: List<Task> = [],
   booked: List<Run> = [],
@@ -55,8 +55,7 @@ fn Model.book(edit self, task: u32, latest: Int) -> Int {
 fn Model.add(edit self, task: Task) {
   id = u32(@tasks.size)
   @tasks.push(task)
-  start = @book(id, @now)
-  @first_runs.push(Run { task: id, start, cost: task.cost })
+  _ = @book(id, @now)
 }
 
 fn stays_inside(task: Task, reading: Int, ticks: Int) -> Bool {
@@ -70,8 +69,9 @@ fn Model.complete(edit self, reading: i32?) -> Alarm? {
   task = @tasks[run.task]
   @now = run.start + run.cost
   @report.runs += 1
+  if not @first_runs.any(first => first.task == run.task) { @first_runs.push(run) }
 
-  var latest = run.start + fallback_period
+  var latest = run.start + @fallback_period
   if reading is some(value) {
     var ticks = 0
     while stays_inside(task, value, ticks + 1) { ticks += 1 }
@@ -94,47 +94,88 @@ fn Model.complete(edit self, reading: i32?) -> Alarm? {
 fn Model.fallback_runs(self) -> Int {
   var count = 0
   for run in @first_runs {
-    for _ in run.start + run.cost..=@now by fallback_period { count += 1 }
+    for _ in run.start + run.cost..=@now by @fallback_period { count += 1 }
   }
 
   count
 }
 
-fn take_step(edit kernel: Kernel, edit model: Model, step: Step) {
-  match step {
-    :add(cost, amount, per) => {
-      task = Task {
-        limits: Limits { low: 0, high: 40 },
-        drift: Drift { amount: i32(amount), per },
-        cost,
-      }
+// Makes each call on both versions, and checks that they still agree.
+type Pair { kernel: Kernel, model: Model }
 
-      if model.tasks.sum(other => other.cost) + cost > fallback_period {
-        expect kernel.add(task) fails :no_fallback_room
-      } else {
-        expect kernel.add(task) == model.tasks.size
-        model.add(task)
-      }
-    }
-    :read(level) => if kernel.next() is some(run) {
-      expect kernel.complete(run, i32(level)) == model.complete(i32(level))
-    }
-    :lose_reading => if kernel.next() is some(run) {
-      expect kernel.complete(run, none) == model.complete(none)
-    }
-    :idle(ticks) => if model.booked.any(run => run.start < model.now + ticks) {
-      expect kernel.idle_until(model.now + ticks) fails :run_is_due
-    } else {
-      model.now += ticks
-      kernel.idle_until(model.now)
-    }
+fn Pair.new(fallback_period: Int) -> Pair {
+  Pair { kernel: Kernel.new(fallback_period), model: Model { fallback_period } }
+}
+
+fn Pair.add(edit self, task: Task) {
+  if @model.tasks.sum(other => other.cost) + task.cost > @model.fallback_period {
+    expect @kernel.add(task) fails :no_fallback_room
+  } else {
+    expect @kernel.add(task) == @model.tasks.size
+    @model.add(task)
   }
 
-  expect kernel.bookings() == model.booked and kernel.now() == model.now
-  expect kernel.report() == Report { ..model.report, fallback_runs: model.fallback_runs() }
+  @compare()
+}
+
+fn Pair.complete(edit self, reading: i32?) {
+  if @kernel.next() is some(run) {
+    expect @kernel.complete(run, reading) == @model.complete(reading)
+  }
+
+  @compare()
+}
+
+fn Pair.idle(edit self, ticks: Int) {
+  time = @model.now + ticks
+  if @model.booked.any(run => run.start < time) {
+    expect @kernel.idle_until(time) fails :run_is_due
+  } else {
+    @model.now = time
+    @kernel.idle_until(time)
+  }
+
+  @compare()
+}
+
+fn Pair.compare(self) {
+  expect @kernel.bookings() == @model.booked and @kernel.now() == @model.now
+  expect @kernel.report() == Report { ..@model.report, fallback_runs: @model.fallback_runs() }
 }
 
 test "the kernel agrees with the plain version" (steps: List<Step>) {
-  var kernel = Kernel.new(fallback_period), model = Model {}
-  for step in steps { take_step(edit kernel, edit model, step) }
+  var pair = Pair.new(16)
+  for step in steps {
+    match step {
+      :add(cost, amount, per) => {
+        drift = Drift { amount: i32(amount), per }
+        pair.add(Task { limits: Limits { low: 0, high: 40 }, drift, cost })
+      }
+      :read(level) => pair.complete(i32(level))
+      :lose_reading => pair.complete(none)
+      :idle(ticks) => pair.idle(ticks)
+    }
+  }
+}
+
+// Each task has limits of its own, far from 0. Their waits are alike, so they collide in long
+// chains.
+test "a crowded kernel agrees with the plain version" (seed: u32) {
+  var rng = random.new(seed), pair = Pair.new(150)
+  for step in 0..200 {
+    if step < 20 or rng.below(10) == 0 {
+      low = i32(rng.below(2_000_000) - 1_000_000)
+      drift = Drift { amount: i32(3 + rng.below(2)), per: 2 }
+      pair.add(Task { limits: Limits { low, high: low + 1000 }, drift, cost: 1 + rng.below(8) })
+      continue
+    }
+
+    low = pair.model.tasks[pair.model.booked[0].task].limits.low
+    match rng.below(10) {
+      0 => pair.complete(none)
+      1 => pair.idle(rng.below(50))
+      2 => pair.complete(i32(low + rng.below(2000) - 500))
+      else => pair.complete(i32(low + 200 + rng.below(60)))
+    }
+  }
 }
