@@ -1,8 +1,12 @@
 // Task 0 is about to run from tick 0, and each pair is another task's start and cost.
 fn table_of(first_cost: Span, others: [(Int, Int)]) -> Timetable {
   var runs: List<Run> = [Run { task: 0, start: 0, cost: first_cost }]
-  for (start, cost) in others { runs.push(Run { task: u32(runs.size), start, cost }) }
-  Timetable { runs, load: runs.sum(run => run.cost) }
+  for (start, cost) in others {
+    if start < runs[runs.size - 1].end() { panic("a test's runs overlap") }
+    runs.push(Run { task: u32(runs.size), start, cost })
+  }
+
+  Timetable { runs, load: Span(runs.sum(run => run.cost)) }
 }
 
 fn Timetable.layout(self) -> Text { @runs.map(run => "{run.task}@{run.start}").join(" ") }
