@@ -148,6 +148,16 @@ test "an alarm says what went wrong" {
   expect "{Alarm { task: 2, at: 9, cause: :no_reading }}" == "task 2 has no reading"
 }
 
+test "a refusal says why" {
+  expect Refusal.all.map(refusal => "{refusal}") == [
+    "the tasks wouldn't all fit in one fallback period",
+    "that isn't the next run",
+    "a run is booked before that time",
+    "that time has already passed",
+    "the clock can't pass tick 4611686018427387904",
+  ]
+}
+
 test "a steady task saves runs, and a hurried one spends them" {
   var steady = kernel_with(100, [10]), hurried = kernel_with(100, [10])
   for _ in 0..3 {
