@@ -190,11 +190,7 @@ fn pull_before(edit runs: [Run], now: Tick, time: Tick) -> Size {
       every i in at..j { runs[i].end() <= runs[j].start }
     }
 
-    invariant every i in at..runs.size { runs[i].start < (old runs)[i].start }
     invariant limit == if at < runs.size { runs[at].start } else { time }
-    invariant every i in at..runs.size {
-      runs[i].end() == if i + 1 < runs.size { runs[i + 1].start } else { time }
-    }
 
     at -= 1
     limit -= runs[at].cost

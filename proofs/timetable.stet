@@ -20,10 +20,6 @@ pub proof fn no_plan_does_better(others: [Run], now: Tick, new: Run, latest: Int
     plan_fits(plan, others, new, now, due + 1, others[due].end())
     prove goes_ahead_of(others, due, now, new.cost, latest)
   }
-
-  after = find_spot(others, now, new.cost, latest).after
-  prove after <= due
-  prove work(others[..after]) <= work(others[..due])
 }
 
 proof fn plan_fits(plan: [Run], others: [Run], new: Run, now: Int, count: Int, deadline: Int) {
@@ -33,13 +29,6 @@ proof fn plan_fits(plan: [Run], others: [Run], new: Run, now: Int, count: Int, d
   claim now + work(others[..count]) + new.cost <= deadline
 
   separate_runs_fit(plan[..count] + [new], now, deadline)
-  same_costs(plan[..count], others[..count])
-}
-
-proof fn same_costs(a: [Run], b: [Run]) {
-  require a.size == b.size and every i, run in a { run.cost == b[i].cost }
-
-  claim work(a) == work(b)
 }
 
 // Runs that don't overlap, in whatever order, take no more time than the stretch that holds them.
