@@ -120,3 +120,23 @@ test "a busy table agrees with a search of every order" (costs: FewCosts, waits:
     _ = table.rebook_first(latest)
   }
 }
+
+// The table forgets what a run asked for once it has been pulled, and so does the proof.
+test "a run is late only if no order could meet the starts that were first asked for" (
+  costs: FewCosts,
+  waits: List<SmallWait>,
+) {
+  var table = Timetable.new(), asked = List<Run>()
+  for task, cost in costs {
+    asked.push(Run { task: u32(task), start: table.add(u32(task), cost).start, cost })
+  }
+
+  for wait in waits {
+    first = table.runs[0]
+    latest = max(first.start + wait, 0)
+    asked[first.task].start = latest
+    booking = table.rebook_first(latest)
+    expect (booking.start <= latest) == any_order_fits(asked, first.end())
+    asked[first.task].start = max(latest, booking.start)
+  }
+}
