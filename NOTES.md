@@ -7,9 +7,9 @@
 
 ## Rules that must always hold
 1. Booked runs never overlap.
-2. Resolving a collision only ever moves a run earlier, and never into the past. No task loses its booking.
+2. Resolving a collision only ever moves a run earlier, no further than it has to, and never into the past. No task loses its booking.
 3. With other inputs equal, a reading nearer its limit never earns a longer wait.
-4. A run that can't be booked in time raises an alarm immediately, and one that can be raises none.
+4. A run that can't be booked in time raises an alarm immediately. One that can be, in any order that delays no other booking, raises none, unless its task had no reading.
 5. Unless there was an alarm, a value that keeps to its drift bound is still within its limits when its next run ends.
 6. There is always room for the fallback rate: a task that can wait a whole fallback period is always booked in time.
 7. The report's counts are what really happened.
@@ -22,4 +22,5 @@
 - A task's first run is booked as soon as there's room, and raises no alarm, as there's no reading yet.
 - A booking counts as moved each time that a collision pulls it earlier. So does a new one that gets an earlier start than it asked for.
 - The fixed rate that runs are saved against starts with each task's first run, and counts only runs that would have ended. Runs saved can be negative.
+- If a call could be refused for two reasons, and one is `end_of_time`, it gives the other.
 - A task can't be changed or removed.

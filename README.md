@@ -62,8 +62,8 @@ demo/main.stet simulates a day in a reef tank, with a reservoir that runs dry an
 
 ## What's proved
 - Booked runs never overlap, none is in the past, and each task has exactly one.
-- Booking a run leaves every other task's run where it was, or moves it earlier.
-- No run is pulled further than it has to be. Runs go in the order of their deadlines, and one that was moved ends just as the next starts. If the slot that a task asks for is free, it gets it, and nothing moves.
+- Every call leaves each run that it doesn't complete where it was, or moves it earlier.
+- No run is pulled further than it has to be. Runs go in the order of their deadlines, and one that was moved ends just as the next starts. If a task's latest safe start is free, it gets it, and nothing moves.
 - With other inputs equal, a reading nearer its limit never gets a longer safe wait. Nor does it get a later booking, whatever it collides with.
 - If a reading raises no alarm, a value that keeps to its drift bound stays within its limits until the task's next run ends, whatever calls come in between. With one tick more than the safe wait, it might not.
 - `complete` returns an alarm exactly when there was no reading, or the run that it booked is past the safe wait. The alarm has the right task, time and cause, and `late` has the exact number of ticks.
@@ -73,7 +73,14 @@ demo/main.stet simulates a day in a reef tank, with a reservoir that runs dry an
 - Each call adds just what happened to the report's counts of runs, bookings moved and alarms, and the last alarm is the last that was returned. The runs that the fallback rate would have made are counted exactly, from where each task's first run was booked.
 - `complete` always ends and never allocates. It can only panic if one of the report's 63-bit counts overflows.
 
-## What's only tested
-- Whole sequences of calls are compared with a plain version of the kernel, in tests/model.tests.
+The rules that span several calls, or compare one with what could have been done, are in laws.stet. The proofs are about the kernel's own clock. They don't show that you do each run on time, or that a real value keeps to its drift bound.
 
-The ranges of a task's numbers, such as `low <= high`, are checked at run time where you build it, and a bad one panics. NOTES.md has the choices that were made where the specification is silent.
+## What's only tested
+- Pulling a booking earlier never causes an alarm that its first deadline would have avoided. This is compared with a search of every order, on tables of up to five tasks.
+- A task's first run happens where it was first booked, so the fallback rate is counted from the real one. This is checked in tests/model.tests, which compares whole sequences of calls with a plain version of the kernel, on up to a few dozen tasks.
+- The wording of alarms and refusals, and the demo.
+
+## What's checked at run time
+The ranges of a task's numbers, such as `low <= high`, are checked where you build it, and a bad one panics. So does a count in the report that overflows.
+
+NOTES.md has the choices that were made where the specification is silent.

@@ -132,6 +132,7 @@ pub fn Kernel.add(edit self, task: Task) -> TaskId fails Refusal {
     }
   }
 
+  // laws.stet uses this to show that no other order gives a sooner start.
   claim if succeeds {
     @bookings()
       .has(Run { task: result, start: (old @table).start_if_added(task.cost), cost: task.cost })
@@ -224,6 +225,7 @@ pub fn Kernel.complete(edit self, run: Run, reading: Reading?) -> Alarm? fails R
     result is none
   }
 
+  // laws.stet uses this to compare the booking with others that could have been made.
   claim if succeeds {
     spec latest = @latest_start(run, reading)
     @bookings().has(Run { ..run, start: (old @table).start_if_rebooked(latest) })

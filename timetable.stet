@@ -113,10 +113,13 @@ fn move_first(edit runs: [Run], now: Tick, latest: Int) -> Booking {
   runs[spot.after] = Run { ..first, start: spot.start }
   pulled = pull_before(edit runs[..spot.after], now, spot.start)
 
+  // The new run's place is its place in order of deadline.
   spec asked = Run { ..first, start: max(latest, spot.start) }
   prove every i in 0..spot.after { others[i].end() <= asked.end() }
   prove every i in spot.after..others.size { others[i].end() > asked.end() }
   proof count_of_stretch(others, run => run.end() <= asked.end(), 0, spot.after)
+
+  // The runs ahead of a free slot already end in time, so none is pulled.
   prove if is_free(others, now, latest, first.cost) {
     spot.start == latest and every i in 0..spot.after { runs[i] == others[i] }
   } by {
@@ -130,6 +133,7 @@ fn move_first(edit runs: [Run], now: Tick, latest: Int) -> Booking {
 
   prove every i in spot.after..others.size { runs[i + 1] == others[i] }
 
+  // The runs that moved are the last few ahead of the new one.
   spec first_pulled = spot.after - pulled
   prove every i in 0..first_pulled { runs.has(others[i]) }
   prove every i in first_pulled..spot.after { not runs.has(others[i]) }
