@@ -139,6 +139,18 @@ test "the clock stops at its last tick, even after the longest wait" {
   expect kernel.step(0) fails :end_of_time
 }
 
+test "a time that's off either end of the clock is refused, and changes nothing" {
+  var empty = Kernel.new(100), busy = kernel_with(100, [10])
+  before_zero = each(-1, Int.min_value())
+  expect empty.idle_until(before_zero) fails :in_the_past
+  expect busy.idle_until(before_zero) fails :in_the_past
+
+  forever = each(last_tick + 1, Int.max_value())
+  expect empty.idle_until(forever) fails :end_of_time
+  expect busy.idle_until(forever) fails :run_is_due
+  expect empty.now() == 0 and busy.now() == 0
+}
+
 test "an alarm says what went wrong" {
   expect "{Alarm { task: 2, at: 9, cause: :late(1) }}" == "task 2 is booked 1 tick too late"
   expect "{Alarm { task: 70_000, at: 9, cause: :late(4_000_000_000) }}"
