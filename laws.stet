@@ -89,8 +89,21 @@ fn no_plan_beats_add(kernel: Kernel, task: Task, first: Run, plan: [Run]) -> Pro
   )
 }
 
-// Every call that can change a kernel. Add any new one here, so that the next law covers it.
-type Call = add(Task) | complete(Run, Reading?) | idle_until(Tick)
+// Every call that can change a kernel. Add any new one here, so that the next laws cover it.
+type Call = add(Task) | complete(Run, Reading?) | idle_until(Int)
+
+// Whatever a caller asks of a kernel, it's done or refused, and the controller keeps running.
+fn no_call_panics(take kernel: Kernel, call: Call) -> Report {
+  claim never panics except [add_to_count]
+
+  match call {
+    :add(task) => _ = kernel.add(task)
+    :complete(run, reading) => _ = kernel.complete(run, reading)
+    :idle_until(time) => kernel.idle_until(time)
+  }
+
+  kernel.report()
+}
 
 // A task takes a reading and gets no alarm. Any calls may follow, even ones that are refused, up to
 // and including the one that completes the task's next run. If the value could have drifted to
