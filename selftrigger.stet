@@ -288,7 +288,7 @@ fn alarm_cause(limits: Limits, reading: Reading?, ticks_late: Int) -> Cause? {
 
 // Moves the clock on while nothing runs. Call it before adding a task between runs, so that no run
 // is booked in time that has already been slept through.
-pub fn Kernel.idle_until(edit self, time: Tick) fails Refusal {
+pub fn Kernel.idle_until(edit self, time: Int) fails Refusal {
   claim never allocates
   claim @bookings() == old @bookings()
   claim identical(self, Kernel { ..old self, table: @table })
