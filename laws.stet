@@ -94,7 +94,7 @@ type Call = add(Task) | complete(Run, Reading?) | idle_until(Int)
 
 // Whatever a caller asks of a kernel, it's done or refused, and the controller keeps running.
 fn no_call_panics(take kernel: Kernel, call: Call) -> Report {
-  claim never panics except [add_to_count]
+  claim never panics except [count_overflowed]
 
   match call {
     :add(task) => _ = kernel.add(task)

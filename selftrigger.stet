@@ -171,7 +171,7 @@ pub fn Kernel.next(self) -> Run? {
 pub fn Kernel.complete(edit self, run: Run, reading: Reading?) -> Alarm? fails Refusal {
   claim never allocates
   claim terminates
-  claim never panics except [add_to_count]
+  claim never panics except [count_overflowed]
   claim if (old @bookings()).first() != run {
     fails :not_next
   } else if run.start + run.cost > last_tick {
@@ -339,7 +339,13 @@ fn Member.fallback_runs(self, period: Span, now: Tick) -> Count {
   if now < @first_run_end { 0 } else { (now - @first_run_end) / period + 1 }
 }
 
-// At a billion a second, a count would take nearly 300 years to overflow.
 fn add_to_count(edit count: Count, more: Count) {
-  count = count.checked_add(more) else panic("a count in the report overflowed")
+  count = count.checked_add(more) else count_overflowed(count, more)
+}
+
+// At a billion a second, a count would take nearly 300 years to overflow.
+fn count_overflowed(count: Count, more: Count) -> never {
+  proved require count + more > Int.max_value()
+
+  panic("a count in the report overflowed")
 }
