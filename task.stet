@@ -62,3 +62,13 @@ pub proof fn the_wait_is_the_longest(task: Task, reading: Reading) {
 
   claim task.drift.amount * ticks > distance * task.drift.per
 }
+
+// Even a negative wait is exact, so a `late` alarm never makes a delay look shorter than it is.
+pub proof fn a_shortfall_is_never_understated(task: Task, reading: Reading) {
+  require task.limits.low <= reading <= task.limits.high
+
+  spec ticks = task.safe_wait(reading) + task.cost
+  spec distance = min(reading - task.limits.low, task.limits.high - reading)
+
+  claim task.drift.amount * ticks <= distance * task.drift.per
+}
