@@ -1,3 +1,5 @@
+import random
+
 // Task 0 is about to run from tick 0, and each pair is another task's start and cost.
 fn table_of(first_cost: Span, others: [(Int, Int)]) -> Timetable {
   var runs: List<Run> = [Run { task: 0, start: 0, cost: first_cost }]
@@ -137,6 +139,41 @@ test "a run is late only if no order could meet the starts that were first asked
     asked[first.task].start = latest
     booking = table.rebook_first(latest)
     expect (booking.start <= latest) == any_order_fits(asked, first.end())
+    asked[first.task].start = max(latest, booking.start)
+  }
+}
+
+// If any order of these runs fits, the order of their deadlines does. This is quick enough for
+// large tables.
+fn deadline_order_fits(runs: [Run], now: Int) -> Bool {
+  var time = now
+  for run in runs.sorted_by(run => run.end()) {
+    if time > run.start { return false }
+    time += run.cost
+  }
+
+  true
+}
+
+test "in a large table, pulling never causes a late run or moves a task's first" (seed: u32) {
+  var rng = random.new(seed), table = Timetable.new(), asked = List<Run>(), has_run = Set<u32>()
+  longest_wait = 1 + rng.below(4000)
+  for _ in 0..400 {
+    if asked.is_empty() or rng.below(4) == 0 {
+      task = u32(asked.size)
+      cost = 1 + rng.below(20)
+      asked.push(Run { task, start: table.add(task, cost).start, cost })
+      continue
+    }
+
+    first = table.runs[0]
+    if not has_run.has(first.task) { expect first == asked[first.task] }
+    has_run.add(first.task)
+
+    latest = first.start + rng.below(longest_wait)
+    asked[first.task].start = latest
+    booking = table.rebook_first(latest)
+    expect (booking.start <= latest) == deadline_order_fits(asked, first.end())
     asked[first.task].start = max(latest, booking.start)
   }
 }
