@@ -50,7 +50,7 @@ alarm: task 0 is booked 1,000 ticks too late
 
 A task is booked again even after an alarm: at the fallback rate if it had no reading, and otherwise as soon as it can run without delaying another.
 
-The kernel reads no clock, so it's up to you to do each run between its `start` and `end()`. Count any delay in waking up as part of the task's cost, and narrow the limits by the sensor's error. Readings are 32-bit, costs and periods are under 2^31 ticks, and the clock stops at 2^62.
+The kernel reads no clock, so it's up to you to do each run between its `start` and `end()`, and it can't tell if you miss one. To add a task later, do it between runs: call `idle_until` first, and ask for `next()` again afterward, since it may have changed. Count any delay in waking up as part of the task's cost, and narrow the limits by the sensor's error. Readings are 32-bit, costs and periods are under 2^31 ticks, and the clock stops at 2^62.
 
 ## The demo and the benchmark
 demo/main.stet simulates a day in a reef tank, with a reservoir that runs dry and a probe that's taken out. It makes 4,060 runs where the fallback rate takes 51,840.
@@ -58,12 +58,12 @@ demo/main.stet simulates a day in a reef tank, with a reservoir that runs dry an
     stet build demo/main.stet -o tmp/demo && tmp/demo
     stet build bench/main.stet -o tmp/bench && tmp/bench
 
-`complete` takes time in proportion to the number of tasks. On a crowded table, we measured about 30 ns with 4 tasks, 60 ns with 64, 0.8 µs with 1,024 and 140 µs with 100,000.
+`complete` takes time in proportion to the number of tasks. On a crowded table, we measured about 30 ns with 4 tasks, 60 ns with 64, 0.8 µs with 1,024 and 140 µs with 100,000. So does each `add`, and adding 10,000 tasks took 0.1 s in all, and 100,000 took 11 s.
 
 ## What's proved
 - Booked runs never overlap, none is in the past, and each task has exactly one.
 - Every call leaves each run that it doesn't complete where it was, or moves it earlier.
-- No run is pulled further than it has to be. Runs go in the order of their deadlines, and one that was moved ends just as the next starts. If a task's latest safe start is free, it gets it, and nothing moves.
+- Runs go in the order of their deadlines, and none is pulled further than that order needs: one that was moved ends just as the next starts. If a task's latest safe start is free, it gets it, and nothing moves.
 - With other inputs equal, a reading nearer its limit never gets a longer safe wait. Nor does it get a later booking, whatever it collides with.
 - If a reading raises no alarm, a value that keeps to its drift bound stays within its limits until the task's next run ends, whatever calls come in between. With one tick more than the safe wait, it might not.
 - `complete` returns an alarm exactly when there was no reading, or the run that it booked is past the safe wait. The alarm has the right task, time and cause, and `late` has the exact number of ticks.
@@ -71,16 +71,16 @@ demo/main.stet simulates a day in a reef tank, with a reservoir that runs dry an
 - A task that can wait for a whole fallback period never gets an alarm. After an alarm, the task's next run starts within one fallback period of its last.
 - A call is refused exactly when it has to be, says why, and changes nothing. For `add`, that's when the costs wouldn't fit in the fallback period. For `complete`, it's a run that isn't the next. For `idle_until`, it's a time in the past, or after a booked start. The last two also refuse to take the clock past its last tick.
 - Each call adds just what happened to the report's counts of runs, bookings moved and alarms, and the last alarm is the last that was returned. The runs that the fallback rate would have made are counted exactly, from where each task's first run was booked.
-- `complete` always ends and never allocates. It can only panic if one of the report's 63-bit counts overflows.
+- `add`, `complete`, `idle_until` and `report` can only panic if one of the report's 63-bit counts overflows. `complete` always ends and never allocates.
 
 The rules that span several calls, or compare one with what could have been done, are in laws.stet. The proofs are about the kernel's own clock. They don't show that you do each run on time, or that a real value keeps to its drift bound.
 
 ## What's only tested
-- Pulling a booking earlier never causes an alarm that its first deadline would have avoided. This is compared with a search of every order, on tables of up to five tasks.
+- Pulling a booking earlier never causes an alarm that its first deadline would have avoided. This is compared with a search of every order, on tables of up to five tasks, and with the order of the first deadlines on about a hundred.
 - A task's first run happens where it was first booked, so the fallback rate is counted from the real one. This is checked in tests/model.tests, which compares whole sequences of calls with a plain version of the kernel, on up to a few dozen tasks.
 - The wording of alarms and refusals, and the demo.
 
 ## What's checked at run time
-The ranges of a task's numbers, such as `low <= high`, are checked where you build it, and a bad one panics. So does a count in the report that overflows.
+The ranges of the numbers in a task or a run, such as `low <= high`, are checked where you build it, and a bad one panics. So does a fallback period that's out of range, or a count in the report that overflows.
 
 NOTES.md has the choices that were made where the specification is silent.
