@@ -1,12 +1,7 @@
 # Notes
 
 ## Open questions
-- **What is the fallback rate?** SPEC.md only says to keep room for one. Here it is one period for the whole kernel, within which every task can run once. It is also the fixed rate that "runs saved" is measured against.
-- **What happens to a run that can't be booked in time?** After the alarm, it gets the soonest start that delays no other run. It doesn't drop to the fallback rate, since a worse reading would then earn a longer wait. The price is that a task that stays outside its limits runs, and raises an alarm, as often as the table has room. README.md's heater would do that 4,500 times an hour, where the fallback rate takes 720.
-- **Who keeps the time?** SPEC.md's tasks are simulated, so the kernel reads no clock, and takes each run to happen just when it was booked. A caller with real hardware has to count its wake-up delay in each task's cost. A run that the caller oversleeps raises no alarm. The alternative is for `complete` to take the real time.
-- **Should a failed sensor ever lengthen the wait?** With no reading, a task raises an alarm and waits a whole fallback period, even if its last reading was near a limit or past it. README.md's heater goes from a wait of 0.8 s to 5 s. The alternative is to keep the shorter wait until there's a reading again.
-- **Should `add` refuse a task that it can't keep safe?** It only checks that the costs fit in the fallback period. So it accepts a task whose value could cross its whole range before its first run, with no alarm, and one for which even the best reading is late, which then alarms on every run. The alternative is to refuse a task whose longest safe wait is under the fallback period.
-- **Should the report list every broken promise?** `complete` returns each alarm, but the report keeps only their number and the last, so one task's alarms hide another's from a caller who reads only the report. The alternative is to keep the last alarm of each task.
+None.
 
 ## Rules that must always hold
 1. Booked runs never overlap.
@@ -16,8 +11,18 @@
 5. Unless there was an alarm, a value that keeps to its drift bound is still within its limits when its next run ends.
 6. There is always room for the fallback rate: a task that can wait a whole fallback period is always booked in time.
 7. The report's counts are what really happened.
+8. A run with no reading never earns a longer wait than the task's most recent reading would have, nor longer than the fallback period.
+9. A task is refused as never on time exactly when there's room for it and no reading could get it booked in time, even alone.
+10. Each task's count and last alarm are just those returned for it, and the counts add up to the overall count.
 
 ## Other rules
+- The fallback rate is one period for the whole kernel, within which every task can run once. It's also the fixed rate that runs are saved against.
+- A task that's late or outside its limits gets the soonest start that delays no other run. So one that stays outside runs, and raises an alarm, as often as the table has room.
+- The kernel reads no clock, and takes each run to happen just when it was booked. A run that the caller oversleeps raises no alarm.
+- A run with no reading asks for the shorter of the fallback period and the safe wait of its task's most recent reading, counted from this run's start. That reading may be outside the limits, and stands through any number of missed ones, so a sensor that dies near a limit keeps its task busy. A task that has never had a reading asks for the fallback period.
+- That request is booked like any other. Its alarm is one `no_reading`, whether or not it was met.
+- `add` refuses a task whose longest safe wait, over all readings, is less than its own cost. Exactly equal is accepted, and so is a wait that's merely under the fallback period. If the task also wouldn't fit in that period, the refusal is `no_fallback_room`.
+- The report gives each task's number of alarms and the last of them, as well as the overall ones. They start at 0 and none, and a good run clears neither.
 - A value exactly on a limit is within its limits, but has no safe wait, so its alarm is `late`.
 - One drift bound covers both directions, and holds whatever the task's device is doing. It's a rate, so 100 in a minute also means at most 10 in six seconds.
 - In a collision the earlier deadline goes first, even if the other order would move less. So a short run can be pulled by nearly the whole length of a long one.
