@@ -43,12 +43,12 @@ alarm: task 0 is booked 1,000 ticks too late
 | `Kernel.new(fallback_period)` | Makes an empty kernel, at tick 0. |
 | `add(task)` | Books a task's first run, and returns its number, counting from 0. It fails if the tasks' costs would add up to more than the fallback period. |
 | `next()`, `bookings()` | Return the next run, or all of them in order. |
-| `complete(run, reading)` | Records the next run, and books its task again. Pass `none` if the sensor failed, and the task drops to the fallback rate. It returns an alarm if the new run is `late`, the value is `outside_limits`, or there's `no_reading`. |
+| `complete(run, reading)` | Records the next run, and books its task again. Pass `none` if the sensor failed. It returns an alarm if the new run is `late`, the value is `outside_limits`, or there's `no_reading`. |
 | `now()`, `idle_until(time)` | Read the kernel's clock, or move it on between runs, as before a later `add` or a report. |
 | `report()` | Gives the runs made, the runs saved against the fallback rate, the bookings moved, the number of alarms and the last one. |
 | `task.safe_wait(reading)` | Gives the most ticks from the start of one run to the start of the next. |
 
-A task is booked again even after an alarm: at the fallback rate if it had no reading, and otherwise as soon as it can run without delaying another.
+A task is booked again even after an alarm. If it's late or outside its limits, that's as soon as it can run without delaying another. With no reading, it asks for the safe wait of its most recent one, counted from this run's start, or for the fallback period if that's shorter or it has never had a reading. So a sensor that dies near a limit, or past it, keeps its task busy. That wait keeps watch but promises nothing, since the value may have drifted since it was read.
 
 The kernel reads no clock, so it's up to you to do each run between its `start` and `end()`, and it can't tell if you miss one. To add a task later, do it between runs: call `idle_until` first, and ask for `next()` again afterward, since it may have changed. Count any delay in waking up as part of the task's cost, and narrow the limits by the sensor's error. Readings are 32-bit, costs and periods are under 2^31 ticks, and the clock stops at 2^62.
 

@@ -74,7 +74,8 @@ pub fn Report.runs_saved(self) -> Int {
   @fallback_runs - @runs
 }
 
-type Member { task: Task, first_run_end: Tick }
+// `last_reading` is the most recent one that the task's sensor gave, however long ago.
+type Member { task: Task, first_run_end: Tick, last_reading: Reading? = none }
 
 pub type Kernel {
   pub readonly fallback_period: Span,
@@ -96,10 +97,17 @@ pub type Kernel {
   claim every pub method {
     spec done = @runs - old @runs
     @now() >= old @now()
-      and (old @members).is_prefix_of(@members)
+      and keeps_tasks(old @members, @members)
       and 0 <= done <= (old @bookings()).size
       and none_is_later((old @bookings())[done..], @bookings())
   }
+
+// Each task of `before` is still there under its number, and its fallback rate starts where it did.
+spec fn keeps_tasks(before: [Member], after: [Member]) -> Bool {
+  before.size <= after.size and every id, member in before {
+    after[id].task == member.task and after[id].first_run_end == member.first_run_end
+  }
+}
 
 // Every task can always run once in each `fallback_period`, whatever the others ask for.
 pub fn Kernel.new(fallback_period: Span) -> Kernel {
@@ -118,6 +126,7 @@ pub fn Kernel.add(edit self, task: Task) -> TaskId fails Refusal {
   claim @now() == old @now() and @fallback_period == old @fallback_period
   claim if succeeds {
     @members[result].task == task
+      and @members[result].last_reading is none
       and @members[..result] == old @members
       and @members.size == result + 1
   }
@@ -164,7 +173,8 @@ pub fn Kernel.next(self) -> Run? {
 }
 
 // Records that the next run was done, and books its task again. The reading is the one taken at
-// the run's start. If the sensor gave none, the task drops to the fallback rate.
+// the run's start. If the sensor gave none, the task asks for the safe wait of its most recent
+// reading, or for the fallback period if that's shorter or it has never had one.
 //
 // It returns an alarm unless the new run is sure to end before the value can pass a limit. The task
 // is booked either way.
@@ -181,7 +191,17 @@ pub fn Kernel.complete(edit self, run: Run, reading: Reading?) -> Alarm? fails R
   }
 
   claim if fails { identical(self, old self) }
-  claim @members == old @members and @fallback_period == old @fallback_period
+  claim @members.size == old @members.size and @fallback_period == old @fallback_period
+  claim keeps_tasks(old @members, @members)
+  claim every id, member in @members {
+    if id != run.task { member == (old @members)[id] }
+  }
+
+  // A reading stands until the same task gets another.
+  claim if succeeds {
+    @members[run.task].last_reading == (reading else (old @members)[run.task].last_reading)
+  }
+
   claim if succeeds {
     @now() == run.end() and none_is_later((old @bookings())[1..], @bookings())
   }
@@ -251,22 +271,34 @@ pub fn Kernel.complete(edit self, run: Run, reading: Reading?) -> Alarm? fails R
   if @next() != run { fail :not_next }
   if run.end() > last_tick { fail :end_of_time }
 
-  task = @members[run.task].task
-  wait = if reading is some(value) { task.safe_wait(value) } else { @fallback_period }
-  latest = run.start + wait
+  edit member = @members[run.task]
+  latest = run.start + member.wait_after(reading, @fallback_period)
+  if reading is not none { member.last_reading = reading }
+
   booking = @table.rebook_first(latest)
   add_to_count(edit @runs, 1)
   add_to_count(edit @bookings_moved, booking.pulled + Int(booking.start < latest))
 
-  cause = try alarm_cause(task.limits, reading, booking.start - latest)
+  cause = try alarm_cause(member.task.limits, reading, booking.start - latest)
   add_to_count(edit @alarms, 1)
   @last_alarm = Alarm { task: run.task, at: @table.now, cause }
   @last_alarm
 }
 
+fn Member.wait_after(self, reading: Reading?, fallback_period: Span) -> Int {
+  if reading is some(value) { return @task.safe_wait(value) }
+
+  last = @last_reading else return fallback_period
+  min(@task.safe_wait(last), fallback_period)
+}
+
 // The start that a task asks for, when `run` takes this reading.
 spec fn Kernel.latest_start(self, run: Run, reading: Reading?) -> Int {
-  run.start + if reading is some(value) { @safe_wait(run.task, value) } else { @fallback_period }
+  run.start + match (reading, @members[run.task].last_reading) {
+    (some(value), _) => @safe_wait(run.task, value)
+    (none, some(last)) => min(@safe_wait(run.task, last), @fallback_period)
+    (none, none) => @fallback_period
+  }
 }
 
 // Whether `cause` is what went wrong, now that `run` has been completed with this reading.

@@ -9,6 +9,26 @@ fn kernel_with(fallback_period: Span, costs: [Int]) -> Kernel {
   kernel
 }
 
+// README.md's heater.
+fn heater_kernel() -> Kernel {
+  var kernel = Kernel.new(5000)
+  limits = Limits { low: 25_000, high: 27_000 }
+  _ = kernel.add(Task { limits, drift: Drift { amount: 100, per: 60_000 }, cost: 800 })
+  kernel
+}
+
+const small_task = Task {
+  limits: Limits { low: 0, high: 100 },
+  drift: Drift { amount: 1, per: 1 },
+  cost: 10,
+}
+
+fn small_kernel(task_count: Int) -> Kernel {
+  var kernel = Kernel.new(100)
+  for _ in 0..task_count { _ = kernel.add(small_task) }
+  kernel
+}
+
 fn Kernel.step(edit self, reading: Reading?) -> Alarm? {
   @complete(@next() else panic("there are no tasks"), reading)
 }
@@ -36,6 +56,58 @@ test "a full kernel keeps up the fallback rate when every sensor fails" {
   }
 
   expect kernel.layout() == "0@90 1@100 2@115"
+}
+
+test "a missed reading keeps the last one's wait, or the fallback period if that's shorter" {
+  var kernel = heater_kernel()
+  expect kernel.step(26_995) is none and kernel.layout() == "0@2200"
+  expect kernel.step(none) == Alarm { task: 0, at: 3000, cause: :no_reading }
+  expect kernel.layout() == "0@4400"
+  expect kernel.step(none) == Alarm { task: 0, at: 5200, cause: :no_reading }
+  expect kernel.layout() == "0@6600"
+  expect kernel.step(26_000) is none and kernel.layout() == "0@605800"
+  expect kernel.step(none) == Alarm { task: 0, at: 606_600, cause: :no_reading }
+  expect kernel.layout() == "0@610800"
+  expect kernel.report().alarms == 3
+}
+
+test "a task waits a fallback period until its first reading, which stands even if it's outside" {
+  var kernel = heater_kernel()
+  expect kernel.step(none) == Alarm { task: 0, at: 800, cause: :no_reading }
+  expect kernel.layout() == "0@5000"
+  expect kernel.step(27_100) == Alarm { task: 0, at: 5800, cause: :outside_limits }
+  expect kernel.layout() == "0@5800"
+  expect kernel.step(none) == Alarm { task: 0, at: 6600, cause: :no_reading }
+  expect kernel.layout() == "0@6600"
+}
+
+test "a missed reading raises just no_reading, even if its wait can't be met" {
+  var kernel = heater_kernel()
+  expect kernel.step(26_999) == Alarm { task: 0, at: 800, cause: :late(1000) }
+  expect kernel.layout() == "0@800"
+  expect kernel.step(none) == Alarm { task: 0, at: 1600, cause: :no_reading }
+  expect kernel.layout() == "0@1600"
+  expect kernel.report().alarms == 2
+}
+
+test "each task keeps its own last reading, and those waits collide like any other" {
+  var kernel = small_kernel(2)
+  expect kernel.step(40) is none
+  expect kernel.step(35) is none
+  expect kernel.step(none) == Alarm { task: 0, at: 35, cause: :no_reading }
+  expect kernel.layout() == "1@35 0@55"
+  expect kernel.step(none) == Alarm { task: 1, at: 45, cause: :no_reading }
+  expect kernel.layout() == "0@50 1@60"
+  expect kernel.report().bookings_moved == 2
+}
+
+test "a reading stands through a long outage, and a refused call doesn't replace it" {
+  var kernel = small_kernel(1)
+  first = kernel.next() else panic("there's a task")
+  expect kernel.complete(first, 30) is none
+  expect kernel.complete(first, 50) fails :not_next
+  for _ in 0..1000 { _ = kernel.step(none) }
+  expect kernel.layout() == "0@20020"
 }
 
 test "the call that can't book a run in time returns the alarm" {
@@ -82,11 +154,13 @@ test "a reading is outside its limits, however far" {
   expect kernel.step(reading) == Alarm { task: 0, at: 10, cause: :outside_limits }
 }
 
-test "a task that's stuck outside its limits doesn't starve another" {
+test "a task that's stuck outside its limits doesn't starve another, even if its sensor dies" {
   var kernel = kernel_with(50, [7, 10]), starts = List<Int>()
+  does_sensor_die = each(false, true)
   while kernel.next() is some(run) and run.start < 200 {
     if run.task == 0 {
-      expect kernel.complete(run, -1) is not none
+      reading: Reading? = if does_sensor_die and run.start > 0 { none } else { -1 }
+      expect kernel.complete(run, reading) is not none
     } else {
       expect kernel.complete(run, 60) is none
       starts.push(run.start)

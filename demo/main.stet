@@ -74,6 +74,7 @@ fn describe(alarm: Alarm) -> Text {
   problem = match alarm.cause {
     :late(ticks) => "can't be checked in time (booked {ticks * 1000 / second} ms late)"
     :outside_limits => "is outside its limits"
+    // The probe is taken out far from its limits. Near one, it would keep its shorter wait.
     :no_reading => "has no reading, and drops to the fallback rate"
   }
 

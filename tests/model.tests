@@ -15,6 +15,7 @@ type Model {
   tasks: List<Task> = [],
   booked: List<Run> = [],
   first_runs: List<Run> = [],
+  readings: List<(u32, i32)> = [],
   report: Report = Report {
     runs: 0,
     fallback_runs: 0,
@@ -64,6 +65,12 @@ fn stays_inside(task: Task, reading: Int, ticks: Int) -> Bool {
     and reading * per + amount * ticks <= task.limits.high * per
 }
 
+fn safe_wait(task: Task, reading: Int) -> Int {
+  var ticks = 0
+  while stays_inside(task, reading, ticks + 1) { ticks += 1 }
+  ticks - task.cost
+}
+
 fn Model.complete(edit self, reading: i32?) -> Alarm? {
   run = @booked.remove(0)
   task = @tasks[run.task]
@@ -73,9 +80,10 @@ fn Model.complete(edit self, reading: i32?) -> Alarm? {
 
   var latest = run.start + @fallback_period
   if reading is some(value) {
-    var ticks = 0
-    while stays_inside(task, value, ticks + 1) { ticks += 1 }
-    latest = run.start + ticks - run.cost
+    @readings.push((run.task, value))
+    latest = run.start + safe_wait(task, value)
+  } else if @readings.last_where(((id, _)) => id == run.task) is some((_, value)) {
+    latest = min(latest, run.start + safe_wait(task, value))
   }
 
   start = @book(run.task, latest)
