@@ -41,7 +41,7 @@ alarm: task 0 is booked 1,000 ticks too late
 | Call | What it does |
 |-|-|
 | `Kernel.new(fallback_period)` | Makes an empty kernel, at tick 0. |
-| `add(task)` | Books a task's first run, and returns its number, counting from 0. It fails if the tasks' costs would add up to more than the fallback period. |
+| `add(task)` | Books a task's first run, and returns its number, counting from 0. It fails with `no_fallback_room` if the tasks' costs would add up to more than the fallback period. Otherwise it fails with `never_on_time` if even the task's longest safe wait is less than its cost. |
 | `next()`, `bookings()` | Return the next run, or all of them in order. |
 | `complete(run, reading)` | Records the next run, and books its task again. Pass `none` if the sensor failed. It returns an alarm if the new run is `late`, the value is `outside_limits`, or there's `no_reading`. |
 | `now()`, `idle_until(time)` | Read the kernel's clock, or move it on between runs, as before a later `add` or a report. |
@@ -49,6 +49,8 @@ alarm: task 0 is booked 1,000 ticks too late
 | `task.safe_wait(reading)` | Gives the most ticks from the start of one run to the start of the next. |
 
 A task is booked again even after an alarm. If it's late or outside its limits, that's as soon as it can run without delaying another. With no reading, it asks for the safe wait of its most recent one, counted from this run's start, or for the fallback period if that's shorter or it has never had a reading. So a sensor that dies near a limit, or past it, keeps its task busy. That wait keeps watch but promises nothing, since the value may have drifted since it was read.
+
+Being accepted only means that a task could be on time alone, with its best reading. If its longest safe wait is under the fallback period, the room that's kept isn't enough for it, and other tasks may make it late on every run. And nothing is promised for any task before its first reading. Its first run may wait for nearly a fallback period, and raises no alarm, even if the value could pass a limit in that time.
 
 The kernel reads no clock, so it's up to you to do each run between its `start` and `end()`, and it can't tell if you miss one. To add a task later, do it between runs: call `idle_until` first, and ask for `next()` again afterward, since it may have changed. Count any delay in waking up as part of the task's cost, and narrow the limits by the sensor's error. Readings are 32-bit, costs and periods are under 2^31 ticks, and the clock stops at 2^62.
 

@@ -40,7 +40,13 @@ Alarm is Shown {
 }
 
 // A call that's refused changes nothing.
-pub type Refusal = no_fallback_room | not_next | run_is_due | in_the_past | end_of_time
+pub type Refusal =
+  | no_fallback_room
+  | not_next
+  | run_is_due
+  | in_the_past
+  | end_of_time
+  | never_on_time
 
 Refusal is Shown {
   fn text(self) -> Text {
@@ -50,6 +56,7 @@ Refusal is Shown {
       :run_is_due => "a run is booked before that time"
       :in_the_past => "that time has already passed"
       :end_of_time => "the clock can't pass tick {last_tick}"
+      :never_on_time => "the task would be late even with its best reading"
     }
   }
 }
@@ -121,8 +128,15 @@ pub fn Kernel.new(fallback_period: Span) -> Kernel {
 
 // Adds a task. It has no reading yet, so its first run is booked as soon as there's room.
 pub fn Kernel.add(edit self, task: Task) -> TaskId fails Refusal {
-  claim fails == (old @bookings().sum(run => run.cost) + task.cost > @fallback_period)
-  claim if fails { fails :no_fallback_room and identical(self, old self) }
+  claim if old @bookings().sum(run => run.cost) + task.cost > @fallback_period {
+    fails :no_fallback_room
+  } else if every reading: Reading { task.safe_wait(reading) < task.cost } {
+    fails :never_on_time
+  } else {
+    succeeds
+  }
+
+  claim if fails { identical(self, old self) }
   claim @now() == old @now() and @fallback_period == old @fallback_period
   claim if succeeds {
     @members[result].task == task
@@ -151,6 +165,7 @@ pub fn Kernel.add(edit self, task: Task) -> TaskId fails Refusal {
   claim @runs == old @runs and @alarms == old @alarms and @last_alarm == old @last_alarm
 
   if @table.load + task.cost > @fallback_period { fail :no_fallback_room }
+  if not task.can_be_on_time() { fail :never_on_time }
 
   id = TaskId(@members.size)
   booking = @table.add(id, task.cost)

@@ -49,6 +49,30 @@ test "tasks are accepted until they fill the fallback period" {
   expect kernel.layout() == "0@0 1@10 2@25"
 }
 
+fn small_task_within(low: Reading, high: Reading) -> Task {
+  Task { ..small_task, limits: Limits { low, high } }
+}
+
+test "a task is refused if its best reading is a tick late, and accepted if it's just in time" {
+  var kernel = Kernel.new(100)
+  expect kernel.add(small_task_within(0, 39)) fails :never_on_time
+  expect kernel.add(small_task_within(0, 40)) == 0
+  expect kernel.step(20) is none
+  expect kernel.layout() == "0@10"
+
+  report = kernel.report()
+  expect kernel.add(Task { ..small_task_within(0, 39), cost: 91 }) fails :no_fallback_room
+  expect kernel.add(Task { ..small_task_within(5, 5), cost: 1 }) fails :never_on_time
+  expect kernel.layout() == "0@10" and kernel.report() == report
+}
+
+test "a task that can be on time alone is accepted, even where it will be late" {
+  var kernel = kernel_with(100, [90])
+  expect kernel.add(small_task_within(0, 40)) == 1
+  expect kernel.step(190) is none
+  expect kernel.step(20) == Alarm { task: 1, at: 100, cause: :late(90) }
+}
+
 test "a full kernel keeps up the fallback rate when every sensor fails" {
   var kernel = kernel_with(30, [10, 15, 5])
   for task in 0..9 {
@@ -144,8 +168,21 @@ test "a reading on a limit is late, and one past it is outside" {
 
 test "a late alarm gives the whole delay, however long" {
   blocker_cost = each(2000, 1 << 30)
-  var kernel = kernel_with((1 << 31) - 1, [10, blocker_cost])
+  var kernel = kernel_with((1 << 31) - 1, [10])
+
+  // A run this long can only be on time if its value drifts slowly.
+  _ = kernel.add(Task { ..task_costing(blocker_cost), drift: Drift { amount: 1, per: 1 << 20 } })
   expect kernel.step(20) == Alarm { task: 0, at: 10, cause: :late(blocker_cost) }
+}
+
+test "the costliest task is accepted, and has the most negative wait on its limit" {
+  cost = (1 << 31) - 1
+  var kernel = Kernel.new(cost)
+  limits = Limits { low: i32.min_value(), high: i32.max_value() }
+  expect kernel.add(Task { limits, drift: Drift { amount: 1, per: cost }, cost }) == 0
+  expect kernel.step(i32.max_value()) == Alarm { task: 0, at: cost, cause: :late(2 * cost) }
+  expect kernel.step(none) == Alarm { task: 0, at: 2 * cost, cause: :no_reading }
+  expect kernel.next()?.start == 2 * cost
 }
 
 test "a reading is outside its limits, however far" {
@@ -241,6 +278,7 @@ test "a refusal says why" {
     "a run is booked before that time",
     "that time has already passed",
     "the clock can't pass tick 4611686018427387904",
+    "the task would be late even with its best reading",
   ]
 }
 

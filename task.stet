@@ -30,6 +30,16 @@ pub fn Task.safe_wait(self, reading: Reading) -> Int {
   safe_time - @cost
 }
 
+// The reading that's furthest from both limits.
+pub fn Limits.middle(self) -> Reading { Reading(@low + (Int(@high) - @low) / 2) }
+
+// Whether any reading gives a safe wait that's long enough for the run that took it to end.
+pub fn Task.can_be_on_time(self) -> Bool {
+  claim result == any reading: Reading { @safe_wait(reading) >= @cost }
+
+  @safe_wait(@limits.middle()) >= @cost
+}
+
 // Whether a value could drift from `reading` to `value` in this many ticks.
 pub spec fn Drift.allows(self, reading: Int, value: Int, ticks: Int) -> Bool {
   (value - reading).abs() * @per <= @amount * ticks

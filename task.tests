@@ -26,3 +26,22 @@ test "the widest limits and the slowest drift don't overflow" {
 
   expect task.safe_wait(0) == 2_147_483_647 * 2_147_483_647 - 1
 }
+
+test "a task can be on time just when some reading's wait covers its cost" {
+  low = each(i32.min_value(), -7, 0, i32.max_value() - 12)
+  for width in 0..=12 {
+    for cost in 1..=4 {
+      limits = Limits { low, high: i32(low + width) }
+      task = Task { limits, drift: Drift { amount: 2, per: 3 }, cost }
+      waits = List.filled_by(width + 1, above => task.safe_wait(i32(low + above)))
+      expect task.can_be_on_time() == waits.any(wait => wait >= cost)
+    }
+  }
+}
+
+test "the widest limits leave room for a cost of just under 2^30, at one unit a tick" {
+  limits = Limits { low: i32.min_value(), high: i32.max_value() }
+  task = Task { limits, drift: Drift { amount: 1, per: 1 }, cost: (1 << 30) - 1 }
+  expect task.can_be_on_time()
+  expect not Task { ..task, cost: 1 << 30 }.can_be_on_time()
+}

@@ -65,6 +65,15 @@ fn stays_inside(task: Task, reading: Int, ticks: Int) -> Bool {
     and reading * per + amount * ticks <= task.limits.high * per
 }
 
+// Alone, a task is in time if its value stays inside for one run and the next straight after it.
+fn can_be_on_time(task: Task) -> Bool {
+  for reading in Int(task.limits.low)..=task.limits.high {
+    if stays_inside(task, reading, 2 * task.cost) { return true }
+  }
+
+  false
+}
+
 fn safe_wait(task: Task, reading: Int) -> Int {
   var ticks = 0
   while stays_inside(task, reading, ticks + 1) { ticks += 1 }
@@ -118,6 +127,8 @@ fn Pair.new(fallback_period: Int) -> Pair {
 fn Pair.add(edit self, task: Task) {
   if @model.tasks.sum(other => other.cost) + task.cost > @model.fallback_period {
     expect @kernel.add(task) fails :no_fallback_room
+  } else if not can_be_on_time(task) {
+    expect @kernel.add(task) fails :never_on_time
   } else {
     expect @kernel.add(task) == @model.tasks.size
     @model.add(task)
@@ -157,7 +168,13 @@ test "the kernel agrees with the plain version" (steps: List<Step>) {
     match step {
       :add(cost, amount, per) => {
         drift = Drift { amount: i32(amount), per }
-        pair.add(Task { limits: Limits { low: 0, high: 40 }, drift, cost })
+        task = Task { limits: Limits { low: 0, high: 40 }, drift, cost }
+        pair.add(task)
+
+        // These limits suit every cost and drift, so the hastiest tasks get to run too.
+        if not can_be_on_time(task) {
+          pair.add(Task { ..task, limits: Limits { low: 0, high: 96 } })
+        }
       }
       :read(level) => pair.complete(i32(level))
       :lose_reading => pair.complete(none)
