@@ -45,7 +45,7 @@ alarm: task 0 is booked 1,000 ticks too late
 | `next()`, `bookings()` | Return the next run, or all of them in order. |
 | `complete(run, reading)` | Records the next run, and books its task again. Pass `none` if the sensor failed. It returns an alarm if the new run is `late`, the value is `outside_limits`, or there's `no_reading`. |
 | `now()`, `idle_until(time)` | Read the kernel's clock, or move it on between runs, as before a later `add` or a report. |
-| `report()` | Gives the runs made, the runs saved against the fallback rate, the bookings moved, the number of alarms and the last one. |
+| `report()` | Gives the runs made, the runs saved against the fallback rate, the bookings moved, the number of alarms and the last one. Its `task_alarms[task]` has that task's own `count` and `last` alarm, which a good run doesn't clear. It allocates that list, where `complete` never allocates. |
 | `task.safe_wait(reading)` | Gives the most ticks from the start of one run to the start of the next. |
 
 A task is booked again even after an alarm. If it's late or outside its limits, that's as soon as it can run without delaying another. With no reading, it asks for the safe wait of its most recent one, counted from this run's start, or for the fallback period if that's shorter or it has never had a reading. So a sensor that dies near a limit, or past it, keeps its task busy. That wait keeps watch but promises nothing, since the value may have drifted since it was read.

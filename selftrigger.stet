@@ -2,7 +2,7 @@
 // safely be left alone, and the kernel fits those next runs together.
 //
 // Add the tasks. Then ask for the `next` run, sleep until its start, do the task's work, and pass
-// its reading to `complete`. The kernel reads no clock, and only `add` allocates.
+// its reading to `complete`. The kernel reads no clock, and only `add` and `report` allocate.
 
 pub module
 must only panic explicitly
@@ -63,6 +63,9 @@ Refusal is Shown {
 
 pub type Count = Int where it >= 0
 
+// How many alarms one task has raised, and the last of them. A good run clears neither.
+pub data TaskAlarms { count: Count = 0, last: Alarm? = none }
+
 // What has happened so far.
 pub data Report {
   runs: Count,
@@ -72,6 +75,8 @@ pub data Report {
   bookings_moved: Count,
   alarms: Count,
   last_alarm: Alarm?,
+  // There's one for each task, at its number.
+  task_alarms: List<TaskAlarms>,
 }
 
 // It's negative if the tasks have needed more than the fallback rate.
@@ -82,7 +87,12 @@ pub fn Report.runs_saved(self) -> Int {
 }
 
 // `last_reading` is the most recent one that the task's sensor gave, however long ago.
-type Member { task: Task, first_run_end: Tick, last_reading: Reading? = none }
+type Member {
+  task: Task,
+  first_run_end: Tick,
+  last_reading: Reading? = none,
+  alarms: TaskAlarms = TaskAlarms {},
+}
 
 pub type Kernel {
   pub readonly fallback_period: Span,
@@ -95,6 +105,8 @@ pub type Kernel {
 }
   claim @table.runs.size == @members.size
   claim every run in @table.runs { run.cost == @members[run.task].task.cost }
+
+  claim @alarms == @members.sum(member => member.alarms.count)
 
   // This is the room that's kept for the fallback rate.
   claim @table.load <= @fallback_period
@@ -141,6 +153,7 @@ pub fn Kernel.add(edit self, task: Task) -> TaskId fails Refusal {
   claim if succeeds {
     @members[result].task == task
       and @members[result].last_reading is none
+      and @members[result].alarms == TaskAlarms { count: 0, last: none }
       and @members[..result] == old @members
       and @members.size == result + 1
   }
@@ -274,6 +287,13 @@ pub fn Kernel.complete(edit self, run: Run, reading: Reading?) -> Alarm? fails R
   }
 
   claim if succeeds {
+    spec before = (old @members)[run.task].alarms
+    spec after = @members[run.task].alarms
+    after.count == before.count + Int(result is not none)
+      and after.last == (result else before.last)
+  }
+
+  claim if succeeds {
     every booked in @bookings() {
       spec old_moved = count_moved((old @bookings())[1..], @bookings())
       spec new_moved = Int(booked.start < @latest_start(run, reading))
@@ -295,9 +315,12 @@ pub fn Kernel.complete(edit self, run: Run, reading: Reading?) -> Alarm? fails R
   add_to_count(edit @bookings_moved, booking.pulled + Int(booking.start < latest))
 
   cause = try alarm_cause(member.task.limits, reading, booking.start - latest)
+  alarm = Alarm { task: run.task, at: @table.now, cause }
   add_to_count(edit @alarms, 1)
-  @last_alarm = Alarm { task: run.task, at: @table.now, cause }
-  @last_alarm
+  @last_alarm = alarm
+  add_to_count(edit member.alarms.count, 1)
+  member.alarms.last = alarm
+  alarm
 }
 
 fn Member.wait_after(self, reading: Reading?, fallback_period: Span) -> Int {
@@ -361,6 +384,8 @@ pub fn Kernel.idle_until(edit self, time: Int) fails Refusal {
 pub fn Kernel.report(self) -> Report {
   claim result.runs == @runs and result.bookings_moved == @bookings_moved
   claim result.alarms == @alarms and result.last_alarm == @last_alarm
+  claim result.task_alarms == @members.map(member => member.alarms)
+  claim result.task_alarms.sum(alarms => alarms.count) == result.alarms
   claim result.fallback_runs
     == @members.sum(member => member.fallback_runs(@fallback_period, @now()))
 
@@ -375,6 +400,7 @@ pub fn Kernel.report(self) -> Report {
     bookings_moved: @bookings_moved,
     alarms: @alarms,
     last_alarm: @last_alarm,
+    task_alarms: @members.map(member => member.alarms),
   }
 }
 

@@ -123,6 +123,7 @@ test "each task keeps its own last reading, and those waits collide like any oth
   expect kernel.step(none) == Alarm { task: 1, at: 45, cause: :no_reading }
   expect kernel.layout() == "0@50 1@60"
   expect kernel.report().bookings_moved == 2
+  expect kernel.report().task_alarms.map(alarms => Int(alarms.count)) == [1, 1]
 }
 
 test "a reading stands through a long outage, and a refused call doesn't replace it" {
@@ -312,8 +313,42 @@ test "the report counts old and new bookings that moved, and keeps the last alar
 
   alarm = kernel.step(none)
   expect kernel.step(500) is none
-  expect kernel.report()
-    == Report { runs: 5, fallback_runs: 6, bookings_moved: 3, alarms: 1, last_alarm: alarm }
+  expect kernel.report() == Report {
+    runs: 5,
+    fallback_runs: 6,
+    bookings_moved: 3,
+    alarms: 1,
+    last_alarm: alarm,
+    task_alarms: [TaskAlarms { count: 1, last: alarm }, TaskAlarms {}, TaskAlarms {}],
+  }
+}
+
+test "one task's alarm doesn't hide another's, and a good run doesn't clear it" {
+  var kernel = small_kernel(3)
+  outside = Alarm { task: 0, at: 10, cause: :outside_limits }
+  missed = Alarm { task: 1, at: 20, cause: :no_reading }
+  expect kernel.step(101) == outside
+  expect kernel.step(none) == missed
+  expect kernel.step(50) is none
+  expect kernel.next()?.task == 0
+  expect kernel.step(50) is none
+
+  report = kernel.report()
+  expect report.alarms == 2 and report.last_alarm == missed
+  expect report.task_alarms == [
+    TaskAlarms { count: 1, last: outside },
+    TaskAlarms { count: 1, last: missed },
+    TaskAlarms { count: 0, last: none },
+  ]
+}
+
+test "a report stays as it was, while a task's count grows and its last alarm is replaced" {
+  var kernel = small_kernel(1)
+  first = kernel.step(101)
+  earlier = kernel.report()
+  second = kernel.step(none)
+  expect earlier.task_alarms == [TaskAlarms { count: 1, last: first }]
+  expect kernel.report().task_alarms == [TaskAlarms { count: 2, last: second }]
 }
 
 test "the report counts every booking in a long chain" {

@@ -126,4 +126,7 @@ fn main() {
   Console.print("{report.runs_saved()} runs saved")
   Console.print("{report.bookings_moved} bookings moved earlier")
   Console.print("{report.alarms} promises that couldn't be made")
+  for task, alarms in report.task_alarms {
+    Console.print("  {Loop.all[task].name}: {alarms.count}")
+  }
 }

@@ -12,4 +12,7 @@ test "the day's two mishaps raise alarms, and no reading is outside its limits" 
 
   // A day has 17,280 fallback periods, for each of three tasks.
   expect output.contains("4060 runs, where the fallback rate takes 51840")
+  expect output.ends_with(
+    "90 promises that couldn't be made\n  temperature: 0\n  level: 2\n  acidity: 88\n"
+  )
 }

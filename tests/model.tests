@@ -2,7 +2,7 @@
 // with it.
 
 import random
-import selftrigger { Alarm, Cause, Drift, Kernel, Limits, Report, Run, Task }
+import selftrigger { Alarm, Cause, Drift, Kernel, Limits, Report, Run, Task, TaskAlarms }
 
 type Cost = Int where 1 <= it <= 6
 type Rate = Int where 1 <= it <= 4
@@ -16,12 +16,14 @@ type Model {
   booked: List<Run> = [],
   first_runs: List<Run> = [],
   readings: List<(u32, i32)> = [],
+  alarms: List<Alarm> = [],
   report: Report = Report {
     runs: 0,
     fallback_runs: 0,
     bookings_moved: 0,
     alarms: 0,
     last_alarm: none,
+    task_alarms: [],
   },
 }
 
@@ -103,9 +105,18 @@ fn Model.complete(edit self, reading: i32?) -> Alarm? {
     some(_) => return none
   }
 
+  alarm = Alarm { task: run.task, at: @now, cause }
+  @alarms.push(alarm)
   @report.alarms += 1
-  @report.last_alarm = Alarm { task: run.task, at: @now, cause }
-  @report.last_alarm
+  @report.last_alarm = alarm
+  alarm
+}
+
+fn Model.task_alarms(self) -> List<TaskAlarms> {
+  List.filled_by(@tasks.size, task => {
+    own = @alarms.filter(alarm => alarm.task == task)
+    TaskAlarms { count: own.size, last: own.last() }
+  })
 }
 
 fn Model.fallback_runs(self) -> Int {
@@ -159,7 +170,11 @@ fn Pair.idle(edit self, ticks: Int) {
 
 fn Pair.compare(self) {
   expect @kernel.bookings() == @model.booked and @kernel.now() == @model.now
-  expect @kernel.report() == Report { ..@model.report, fallback_runs: @model.fallback_runs() }
+  expect @kernel.report() == Report {
+    ..@model.report,
+    fallback_runs: @model.fallback_runs(),
+    task_alarms: @model.task_alarms(),
+  }
 }
 
 test "the kernel agrees with the plain version" (steps: List<Step>) {
