@@ -67,10 +67,11 @@ demo/main.stet simulates a day in a reef tank, with a reservoir that runs dry an
 - Every call leaves each run that it doesn't complete where it was, or moves it earlier.
 - Runs go in the order of their deadlines, and none is pulled further than that order needs: one that was moved ends just as the next starts. If a task's latest safe start is free, it gets it, and nothing moves.
 - With other inputs equal, a reading nearer its limit never gets a longer safe wait. Nor does it get a later booking, whatever it collides with.
+- A run with no reading asks for the shorter of the fallback period and the safe wait of its task's most recent reading, whatever calls came in between. It's never booked later than that reading would have booked it, nor more than a fallback period on.
 - If a reading raises no alarm, a value that keeps to its drift bound stays within its limits until the task's next run ends, whatever calls come in between. With one tick more than the safe wait, it might not.
 - `complete` returns an alarm exactly when there was no reading, or the run that it booked is past the safe wait. The alarm has the right task, time and cause, and `late` has the exact number of ticks.
 - A run is late only if no order of the bookings could fit it without delaying one of them. It then gets the soonest start that any order allows, as a new task's first run does. A booking that was pulled earlier counts as due at its new time.
-- A task that can wait for a whole fallback period never gets an alarm. After an alarm, the task's next run starts within one fallback period of its last.
+- A reading that can wait for a whole fallback period never raises an alarm. After an alarm, the task's next run starts within one fallback period of its last.
 - A call is refused exactly when it has to be, says why, and changes nothing. For `add`, that's when the costs wouldn't fit in the fallback period. For `complete`, it's a run that isn't the next. For `idle_until`, it's a time in the past, or after a booked start. The last two also refuse to take the clock past its last tick.
 - Each call adds just what happened to the report's counts of runs, bookings moved and alarms, and the last alarm is the last that was returned. The runs that the fallback rate would have made are counted exactly, from where each task's first run was booked.
 - `add`, `complete`, `idle_until` and `report` can only panic if one of the report's 63-bit counts overflows. `complete` always ends and never allocates.

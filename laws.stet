@@ -146,3 +146,53 @@ fn a_promise_is_kept(
 
   proof_only(if could_reach { watched.limits.low <= value <= watched.limits.high })
 }
+
+// A task takes a reading, and then its sensor fails. Any calls may follow that give it no other
+// reading. If its run `missed` then gets none, it's booked no later than if it had got that reading
+// again, and within a fallback period.
+fn a_failed_sensor_never_lengthens_the_wait(
+  kernel: Kernel,
+  run: Run,
+  reading: Reading,
+  calls: [Call],
+  missed: Run,
+) -> ProofOnly<Bool> {
+  proved require kernel.next() == run and run.end() <= last_tick
+  proved require missed.task == run.task and missed.end() <= last_tick
+  claim succeeds and result
+
+  var after = copy kernel
+  _ = after.complete(run, reading)
+  for call in calls {
+    invariant run.task < after.members.size and after.members[run.task].last_reading == reading
+    invariant after.fallback_period == kernel.fallback_period
+
+    match call {
+      :add(other) => _ = after.add(other) catch _ { continue }
+      :idle_until(until) => after.idle_until(until) catch _ { continue }
+      :complete(other, its_reading) => if other.task != run.task or its_reading is none {
+        _ = after.complete(other, its_reading) catch _ { continue }
+      }
+    }
+  }
+
+  if after.next() != missed { return proof_only(true) }
+
+  var without = copy after, repeated = copy after
+  _ = without.complete(missed, none)
+  _ = repeated.complete(missed, reading)
+
+  spec sooner = after.latest_start(missed, none)
+  spec later = after.latest_start(missed, reading)
+  proof timetable.sooner_is_never_booked_later(after.table, sooner, later)
+
+  proof_only(
+    every for_none in without.bookings() {
+      every for_reading in repeated.bookings() {
+        if for_none.task == run.task and for_reading.task == run.task {
+          for_none.start <= min(for_reading.start, missed.start + kernel.fallback_period)
+        }
+      }
+    }
+  )
+}
