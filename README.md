@@ -72,7 +72,8 @@ demo/main.stet simulates a day in a reef tank, with a reservoir that runs dry an
 - `complete` returns an alarm exactly when there was no reading, or the run that it booked is past the safe wait. The alarm has the right task, time and cause, and `late` has the exact number of ticks.
 - A run is late only if no order of the bookings could fit it without delaying one of them. It then gets the soonest start that any order allows, as a new task's first run does. A booking that was pulled earlier counts as due at its new time.
 - A reading that can wait for a whole fallback period never raises an alarm. After an alarm, the task's next run starts within one fallback period of its last.
-- A call is refused exactly when it has to be, says why, and changes nothing. For `add`, that's when the costs wouldn't fit in the fallback period. For `complete`, it's a run that isn't the next. For `idle_until`, it's a time in the past, or after a booked start. The last two also refuse to take the clock past its last tick.
+- A call is refused exactly when it has to be, says why, and changes nothing. For `add`, that's when the costs wouldn't fit in the fallback period, or else when no reading's safe wait covers the task's cost. For `complete`, it's a run that isn't the next. For `idle_until`, it's a time in the past, or after a booked start. The last two also refuse to take the clock past its last tick.
+- A task that's accepted has a reading that gets it booked in time when it's alone. One that's refused as never on time could, from any reading, pass a limit before even a run straight after that one had ended.
 - Each call adds just what happened to the report's counts of runs, bookings moved and alarms, and the last alarm is the last that was returned. The runs that the fallback rate would have made are counted exactly, from where each task's first run was booked.
 - `add`, `complete`, `idle_until` and `report` can only panic if one of the report's 63-bit counts overflows. `complete` always ends and never allocates.
 

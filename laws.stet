@@ -196,3 +196,36 @@ fn a_failed_sensor_never_lengthens_the_wait(
     }
   )
 }
+
+// A task that's accepted has a reading that gets it booked in time, at least when it's alone.
+fn an_accepted_task_can_be_on_time(kernel: Kernel, task: Task) -> ProofOnly<Bool> {
+  claim succeeds and result
+
+  var after = copy kernel
+  _ = after.add(task) catch _ { return proof_only(true) }
+
+  var alone = Kernel.new(kernel.fallback_period)
+  _ = alone.add(task)
+  run = alone.next() else return proof_only(false)
+  alarm = alone.complete(run, task.limits.middle())
+  proof_only(alarm is none)
+}
+
+// A task that's refused as never on time couldn't be kept safe by any scheduler. From any reading,
+// its fastest drift passes a limit before a second run could end, even one straight after the
+// first.
+fn a_refused_task_is_never_safe(kernel: Kernel, task: Task, reading: Reading) -> ProofOnly<Bool> {
+  claim succeeds and result
+
+  spec distance = min(reading - task.limits.low, task.limits.high - reading)
+  var after = copy kernel
+  _ = after.add(task) catch refusal {
+    return proof_only(
+      if refusal is :never_on_time {
+        task.drift.amount * 2 * task.cost > distance * task.drift.per
+      }
+    )
+  }
+
+  proof_only(true)
+}
