@@ -75,6 +75,7 @@ demo/main.stet simulates a day in a reef tank, with a reservoir that runs dry an
 - A call is refused exactly when it has to be, says why, and changes nothing. For `add`, that's when the costs wouldn't fit in the fallback period, or else when no reading's safe wait covers the task's cost. For `complete`, it's a run that isn't the next. For `idle_until`, it's a time in the past, or after a booked start. The last two also refuse to take the clock past its last tick.
 - A task that's accepted has a reading that gets it booked in time when it's alone. One that's refused as never on time could, from any reading, pass a limit before even a run straight after that one had ended.
 - Each call adds just what happened to the report's counts of runs, bookings moved and alarms, and the last alarm is the last that was returned. The runs that the fallback rate would have made are counted exactly, from where each task's first run was booked.
+- After any calls, each task's count and last alarm in the report are just those that `complete` returned for its runs, and the counts add up to the overall count.
 - `add`, `complete`, `idle_until` and `report` can only panic if one of the report's 63-bit counts overflows. `complete` always ends and never allocates.
 
 The rules that span several calls, or compare one with what could have been done, are in laws.stet. The proofs are about the kernel's own clock. They don't show that you do each run on time, or that a real value keeps to its drift bound.

@@ -229,3 +229,32 @@ fn a_refused_task_is_never_safe(kernel: Kernel, task: Task, reading: Reading) ->
 
   proof_only(true)
 }
+
+// Whatever calls a new kernel gets, its report has for each task just the alarms that `complete`
+// returned for that task's runs.
+fn no_alarm_is_hidden(fallback_period: Span, calls: [Call], id: TaskId) -> ProofOnly<Bool> {
+  claim succeeds and result
+
+  var kernel = Kernel.new(fallback_period), returned = TaskAlarms { count: 0, last: none }
+  for call in calls {
+    invariant returned
+      == if id < kernel.members.size { kernel.members[id].alarms } else { TaskAlarms {} }
+
+    match call {
+      :add(task) => _ = kernel.add(task) catch _ { continue }
+      :idle_until(until) => kernel.idle_until(until) catch _ { continue }
+      :complete(run, reading) => {
+        alarm = kernel.complete(run, reading) catch _ { continue }
+        if run.task == id and alarm is not none {
+          returned = TaskAlarms { count: returned.count + 1, last: alarm }
+        }
+      }
+    }
+  }
+
+  report = kernel.report()
+  proof_only(
+    report.task_alarms.size == kernel.bookings().size
+      and if id < report.task_alarms.size { report.task_alarms[id] == returned }
+  )
+}
