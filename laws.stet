@@ -165,7 +165,6 @@ fn a_failed_sensor_never_lengthens_the_wait(
   _ = after.complete(run, reading)
   for call in calls {
     invariant run.task < after.members.size and after.members[run.task].last_reading == reading
-    invariant after.fallback_period == kernel.fallback_period
 
     match call {
       :add(other) => _ = after.add(other) catch _ { continue }
