@@ -45,7 +45,7 @@ alarm: task 0 is booked 1,000 ticks too late
 | `next()`, `bookings()` | Return the next run, or all of them in order. |
 | `complete(run, reading)` | Records the next run, and books its task again. Pass `none` if the sensor failed. It returns an alarm if the new run is `late`, the value is `outside_limits`, or there's `no_reading`. |
 | `now()`, `idle_until(time)` | Read the kernel's clock, or move it on between runs, as before a later `add` or a report. |
-| `report()` | Gives the runs made, the runs saved against the fallback rate, the bookings moved, the number of alarms and the last one. Its `task_alarms[task]` has that task's own `count` and `last` alarm, which a good run doesn't clear. It allocates that list, where `complete` never allocates. |
+| `report()` | Gives the runs made, the runs saved against the fallback rate, the bookings moved, the number of alarms and the last one. Its `task_alarms[task]` has that task's own `count` and `last` alarm, which a good run doesn't clear. Each call allocates that list. |
 | `task.safe_wait(reading)` | Gives the most ticks from the start of one run to the start of the next. |
 
 A task is booked again even after an alarm. If it's late or outside its limits, that's as soon as it can run without delaying another. With no reading, it asks for the safe wait of its most recent one, counted from this run's start, or for the fallback period if that's shorter or it has never had a reading. So a sensor that dies near a limit, or past it, keeps its task busy. That wait keeps watch but promises nothing, since the value may have drifted since it was read.
@@ -71,9 +71,9 @@ demo/main.stet simulates a day in a reef tank, with a reservoir that runs dry an
 - If a reading raises no alarm, a value that keeps to its drift bound stays within its limits until the task's next run ends, whatever calls come in between. With one tick more than the safe wait, it might not.
 - `complete` returns an alarm exactly when there was no reading, or the run that it booked is past the safe wait. The alarm has the right task, time and cause, and `late` has the exact number of ticks.
 - A run is late only if no order of the bookings could fit it without delaying one of them. It then gets the soonest start that any order allows, as a new task's first run does. A booking that was pulled earlier counts as due at its new time.
-- A reading that can wait for a whole fallback period never raises an alarm. After an alarm, the task's next run starts within one fallback period of its last.
+- A reading whose safe wait is at least a fallback period never raises an alarm. After an alarm, the task's next run starts within one fallback period of its last.
 - A call is refused exactly when it has to be, says why, and changes nothing. For `add`, that's when the costs wouldn't fit in the fallback period, or else when no reading's safe wait covers the task's cost. For `complete`, it's a run that isn't the next. For `idle_until`, it's a time in the past, or after a booked start. The last two also refuse to take the clock past its last tick.
-- A task that's accepted has a reading that gets it booked in time when it's alone. One that's refused as never on time could, from any reading, pass a limit before even a run straight after that one had ended.
+- A task that's accepted has a reading that gets it booked in time when it's alone. One that's refused as never on time could, from any reading, pass a limit before its next run ended, even with no gap between the two.
 - Each call adds just what happened to the report's counts of runs, bookings moved and alarms, and the last alarm is the last that was returned. The runs that the fallback rate would have made are counted exactly, from where each task's first run was booked.
 - After any calls, each task's count and last alarm in the report are just those that `complete` returned for its runs, and the counts add up to the overall count.
 - `add`, `complete`, `idle_until` and `report` can only panic if one of the report's 63-bit counts overflows. `complete` always ends and never allocates.
