@@ -5,15 +5,18 @@ None.
 
 ## Rules that must always hold
 1. Booked runs never overlap.
-2. Resolving a collision only ever moves a run earlier, no further than the order of deadlines needs, and never into the past. No task loses its booking.
+2. Resolving a collision only ever moves a run earlier, no further than the order of deadlines needs, and never into the past. It costs no task its booking.
 3. With other inputs equal, a reading nearer its limit never earns a longer wait.
 4. A run that can't be booked in time raises an alarm immediately. One that can be, in any order that delays no other booking, raises none, unless its task had no reading.
-5. Unless there was an alarm, a value that keeps to its drift bound is still within its limits when its next run ends.
-6. There is always room for the fallback rate: a task that can wait a whole fallback period is always booked in time.
+5. Unless there was an alarm, a value that keeps to its drift bound is still within its limits when its next run ends, unless its task is changed, paused or removed first.
+6. There is always room for the fallback rate: a task that can still wait a whole fallback period is always booked in time.
 7. The report's counts are what really happened.
-8. A run with no reading never earns a longer wait than the task's most recent reading would have, nor longer than the fallback period.
-9. A task is refused as never on time exactly when there's room for it and no reading could get it booked in time, even alone.
+8. A run with no reading never earns a longer wait than the task's most recent reading would have with its present settings, nor longer than the fallback period.
+9. A task, or a change to one, is refused as never on time exactly when there's room for it and no reading could get it booked in time, even alone.
 10. Each task's count and last alarm are just those returned for it, and the counts add up to the overall count.
+11. If a change judges a run and raises no alarm, a value that keeps to the drift bound in force at each moment is within the new limits until the task's next run ends, unless it's changed, paused or removed again.
+12. A change, pause, resume or removal never makes any booking later, or takes away another task's.
+13. A paused task can always be resumed, and time spent paused or removed saves no runs.
 
 ## Other rules
 - The fallback rate is one period for the whole kernel, within which every task can run once. It's also the fixed rate that runs are saved against.
@@ -27,9 +30,17 @@ None.
 - One drift bound covers both directions, and holds whatever the task's device is doing. It's a rate, so 100 in a minute also means at most 10 in six seconds.
 - In a collision the earlier deadline goes first, even if the other order would move less. So a short run can be pulled by nearly the whole length of a long one.
 - Of two runs that have to end at the same tick, the older booking goes first.
-- A run that was pulled earlier stays there, even if the room behind it becomes free.
-- A task's first run is booked as soon as there's room, and raises no alarm, as there's no reading yet.
+- A run that was pulled earlier stays there, even if the room behind it becomes free, as after a pause, a removal or a change. It counts as due at its new time, so freed room can go unused even where it would have avoided an alarm.
+- A task's first run, after it's added or resumed, is booked as soon as there's room, and raises no alarm.
 - A booking counts as moved each time that a collision pulls it earlier. So does a new one that gets an earlier start than it asked for.
-- The fixed rate that runs are saved against starts with each task's first run, and counts only runs that would have ended. Runs saved can be negative.
+- The fixed rate that runs are saved against starts with each task's first run, where that really happens, and counts only runs that would have ended. It stops at a pause or removal, keeping those, and starts again with the first run after a resume. Runs saved can be negative.
 - If a call could be refused for two reasons, and one is `end_of_time`, it gives the other.
-- A task can't be changed or removed.
+- A change, pause, resume or removal acts at the kernel's present time. If the number was never issued or has been removed, it's refused as `no_such_task`, before any other refusal.
+- A change gives a task new limits and a new drift bound, and keeps its cost. Whether it could ever be on time goes by those settings alone, as for a new task, even while a faster bound is still in force.
+- New limits and a faster drift bound apply at once. A slower one applies from the task's next reading. Until then the task is judged by the fastest bound that it has had since its most recent reading, through any missed readings and pauses.
+- A change judges the task's last run again. It asks for the start that it would have with these settings, counted from that run's start. If the task is booked by then, nothing moves. Otherwise it's booked afresh, as after a run, so giving up its old booking isn't a move.
+- The change returns the alarm, if any, that the run would raise with these settings and that booking. It has the present time, and counts even if the run had already raised one, or the settings are the same as before. It can be `late` however long the safe wait is, since most or all of that may have passed.
+- A task that's paused, or hasn't run since it was added or resumed, just takes a change's settings, with no move or alarm.
+- A pause drops the task's booking and ends its promise, and moves nothing. The task keeps its number, its alarms, its most recent reading and its room in the fallback period. Pausing a paused task, or resuming an active one, succeeds and changes nothing.
+- A removal is a pause for good, of an active or a paused task, and frees its room. Its number is never given again, and its alarms stay in the report.
+- The report says whether each task is active, paused or removed.
