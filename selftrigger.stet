@@ -86,10 +86,16 @@ pub fn Report.runs_saved(self) -> Int {
   @fallback_runs - @runs
 }
 
+// A task is `starting` until its first run has been done.
+type Phase = starting | running(History)
+
+// What's kept of a task's runs.
+data History { first_end: Tick }
+
 // `last_reading` is the most recent one that the task's sensor gave, however long ago.
 type Member {
   task: Task,
-  first_run_end: Tick,
+  phase: Phase = :starting,
   last_reading: Reading? = none,
   alarms: TaskAlarms = TaskAlarms {},
 }
@@ -124,7 +130,10 @@ pub type Kernel {
 // Each task of `before` is still there under its number, and its fallback rate starts where it did.
 spec fn keeps_tasks(before: [Member], after: [Member]) -> Bool {
   before.size <= after.size and every id, member in before {
-    after[id].task == member.task and after[id].first_run_end == member.first_run_end
+    after[id].task == member.task
+      and if member.phase is :running(history) {
+        after[id].phase is :running(later) and later.first_end == history.first_end
+      }
   }
 }
 
@@ -152,6 +161,7 @@ pub fn Kernel.add(edit self, task: Task) -> TaskId fails Refusal {
   claim @now() == old @now() and @fallback_period == old @fallback_period
   claim if succeeds {
     @members[result].task == task
+      and @members[result].phase is :starting
       and @members[result].last_reading is none
       and @members[result].alarms == TaskAlarms { count: 0, last: none }
       and @members[..result] == old @members
@@ -161,10 +171,7 @@ pub fn Kernel.add(edit self, task: Task) -> TaskId fails Refusal {
   claim none_is_later(old @bookings(), @bookings())
   claim if succeeds {
     every booked in @bookings() {
-      if booked.task == result {
-        is_fitted_in(booked, old @bookings(), @bookings())
-          and @members[result].first_run_end == booked.end()
-      }
+      if booked.task == result { is_fitted_in(booked, old @bookings(), @bookings()) }
     }
   }
 
@@ -182,7 +189,7 @@ pub fn Kernel.add(edit self, task: Task) -> TaskId fails Refusal {
 
   id = TaskId(@members.size)
   booking = @table.add(id, task.cost)
-  @members.push(Member { task, first_run_end: booking.start + task.cost })
+  @members.push(Member { task })
   add_to_count(edit @bookings_moved, booking.pulled)
   id
 }
@@ -228,6 +235,12 @@ pub fn Kernel.complete(edit self, run: Run, reading: Reading?) -> Alarm? fails R
   // A reading stands until the same task gets another.
   claim if succeeds {
     @members[run.task].last_reading == (reading else (old @members)[run.task].last_reading)
+  }
+
+  // The fixed rate starts with the first run, wherever that was first booked.
+  claim if succeeds {
+    @members[run.task].phase is :running(history)
+      and if (old @members)[run.task].phase is :starting { history.first_end == run.end() }
   }
 
   claim if succeeds {
@@ -308,7 +321,7 @@ pub fn Kernel.complete(edit self, run: Run, reading: Reading?) -> Alarm? fails R
 
   edit member = @members[run.task]
   latest = run.start + member.wait_after(reading, @fallback_period)
-  if reading is not none { member.last_reading = reading }
+  member.record(run, reading)
 
   booking = @table.rebook_first(latest)
   add_to_count(edit @runs, 1)
@@ -321,6 +334,13 @@ pub fn Kernel.complete(edit self, run: Run, reading: Reading?) -> Alarm? fails R
   add_to_count(edit member.alarms.count, 1)
   member.alarms.last = alarm
   alarm
+}
+
+fn Member.record(edit self, run: Run, reading: Reading?) {
+  require run.end() <= last_tick
+
+  if @phase is :starting { @phase = :running(History { first_end: run.end() }) }
+  if reading is not none { @last_reading = reading }
 }
 
 fn Member.wait_after(self, reading: Reading?, fallback_period: Span) -> Int {
@@ -406,10 +426,14 @@ pub fn Kernel.report(self) -> Report {
 
 fn Member.fallback_runs(self, period: Span, now: Tick) -> Count {
   // Of the runs at the fallback rate, the last one that's counted has ended, and the next hasn't.
-  claim result == 0 or @first_run_end + (result - 1) * period <= now
-  claim now < @first_run_end + result * period
+  claim if @phase is :running(History { first_end, .. }) {
+    (result == 0 or first_end + (result - 1) * period <= now) and now < first_end + result * period
+  } else {
+    result == 0
+  }
 
-  if now < @first_run_end { 0 } else { (now - @first_run_end) / period + 1 }
+  :running(History { first_end, .. }) = @phase else return 0
+  if now < first_end { 0 } else { (now - first_end) / period + 1 }
 }
 
 fn add_to_count(edit count: Count, more: Count) {

@@ -294,6 +294,13 @@ test "a steady task saves runs, and a hurried one spends them" {
   expect hurried.report().runs_saved() == -2
 }
 
+test "a task's fixed rate starts with its first run, and not when it's added" {
+  var kernel = small_kernel(2)
+  expect kernel.report().fallback_runs == 0
+  expect kernel.step(50) is none and kernel.report().fallback_runs == 1
+  expect kernel.step(50) is none and kernel.report().fallback_runs == 2
+}
+
 test "tasks at the fallback rate save nothing" {
   var kernel = kernel_with(40, [10, 15, 5])
   for _ in 0..20 {
