@@ -2,7 +2,7 @@
 // safely be left alone, and the kernel fits those next runs together.
 //
 // Add the tasks. Then ask for the `next` run, sleep until its start, do the task's work, and pass
-// its reading to `complete`. The kernel reads no clock, and only `add` and `report` allocate.
+// its reading to `complete`, which never allocates. The kernel reads no clock.
 
 pub module
 must only panic explicitly
@@ -11,7 +11,7 @@ part laws
 
 import ./task
 import ./timetable {
-  Timetable, count_moved, is_fitted_in, is_free, is_plan, last_tick, none_is_later,
+  Timetable, count_moved, is_booked, is_fitted_in, is_free, is_plan, last_tick, none_is_later,
 }
 
 pub type Span = task.Span
@@ -47,6 +47,7 @@ pub type Refusal =
   | in_the_past
   | end_of_time
   | never_on_time
+  | no_such_task
 
 Refusal is Shown {
   fn text(self) -> Text {
@@ -57,6 +58,7 @@ Refusal is Shown {
       :in_the_past => "that time has already passed"
       :end_of_time => "the clock can't pass tick {last_tick}"
       :never_on_time => "the task would be late even with its best reading"
+      :no_such_task => "there is no such task"
     }
   }
 }
@@ -66,17 +68,21 @@ pub type Count = Int where it >= 0
 // How many alarms one task has raised, and the last of them. A good run clears neither.
 pub data TaskAlarms { count: Count = 0, last: Alarm? = none }
 
+// Only an active task has a booking.
+pub type TaskState = active | paused
+
 // What has happened so far.
 pub data Report {
   runs: Count,
-  // The runs that would have ended by now, if each task had kept to the fallback rate.
+  // The runs that would have ended by now, if each task had kept to the fallback rate while active.
   fallback_runs: Count,
   // How often a collision pulled a booking earlier, whether it was a new one or an old one.
   bookings_moved: Count,
   alarms: Count,
   last_alarm: Alarm?,
-  // There's one for each task, at its number.
+  // These have one item for each task, at its number.
   task_alarms: List<TaskAlarms>,
+  task_states: List<TaskState>,
 }
 
 // It's negative if the tasks have needed more than the fallback rate.
@@ -86,10 +92,15 @@ pub fn Report.runs_saved(self) -> Int {
   @fallback_runs - @runs
 }
 
-// A task is `starting` until its first run has been done.
-type Phase = starting | running(History)
+// A task that's added or resumed is `starting` until it has had a run.
+type Phase = starting | running(History) | paused
 
-// What's kept of a task's runs.
+table Phase.state(self) -> TaskState {
+  :starting or :running(_) => :active
+  :paused                  => :paused
+}
+
+// What's kept of a task's runs since it was added or last resumed.
 data History { first_end: Tick }
 
 // `last_reading` is the most recent one that the task's sensor gave, however long ago.
@@ -104,35 +115,57 @@ pub type Kernel {
   pub readonly fallback_period: Span,
   members: List<Member> = [],
   table: Timetable,
+  // The total cost of the paused tasks.
+  paused_load: Size = 0,
   runs: Count = 0,
+  // The runs that fixed rates had made when they were stopped.
+  stopped_fallback_runs: Count = 0,
   bookings_moved: Count = 0,
   alarms: Count = 0,
   last_alarm: Alarm? = none,
 }
-  claim @table.runs.size == @members.size
-  claim every run in @table.runs { run.cost == @members[run.task].task.cost }
+  claim every run in @table.runs {
+    run.task < @members.size and run.cost == @members[run.task].task.cost
+  }
+
+  claim every id, member in @members {
+    is_booked(@table.runs, id) == (member.phase.state() is :active)
+  }
 
   claim @alarms == @members.sum(member => member.alarms.count)
 
   // This is the room that's kept for the fallback rate.
-  claim @table.load <= @fallback_period
+  claim @paused_load == paused_work(@members)
+  claim @table.load + @paused_load <= @fallback_period
 
   // No call, even one that's written later, can turn the clock back or change a task. Nor can it
-  // delay or drop a booking, unless it counts that run as done.
+  // delay or drop a booking, unless it counts that run as done or its task is no longer active.
   claim every pub method {
     spec done = @runs - old @runs
     @now() >= old @now()
       and keeps_tasks(old @members, @members)
       and 0 <= done <= (old @bookings()).size
-      and none_is_later((old @bookings())[done..], @bookings())
+      and every booked in (old @bookings())[done..] {
+        if @state_of(booked.task) is :active {
+          any run in @bookings() { timetable.is_no_later(run, booked) }
+        }
+      }
   }
 
-// Each task of `before` is still there under its number, and its fallback rate starts where it did.
+spec fn Kernel.state_of(self, id: TaskId) -> TaskState? { @members.get(id)?.phase.state() }
+
+spec fn paused_work(members: [Member]) -> Int {
+  members.sum(member => if member.phase is :paused { member.task.cost } else { 0 })
+}
+
+// Each task of `before` is still there under its number, and its fixed rate starts where it did,
+// unless that has been stopped.
 spec fn keeps_tasks(before: [Member], after: [Member]) -> Bool {
   before.size <= after.size and every id, member in before {
     after[id].task == member.task
       and if member.phase is :running(history) {
-        after[id].phase is :running(later) and later.first_end == history.first_end
+        after[id].phase.state() is not :active
+          or (after[id].phase is :running(later) and later.first_end == history.first_end)
       }
   }
 }
@@ -149,7 +182,9 @@ pub fn Kernel.new(fallback_period: Span) -> Kernel {
 
 // Adds a task. It has no reading yet, so its first run is booked as soon as there's room.
 pub fn Kernel.add(edit self, task: Task) -> TaskId fails Refusal {
-  claim if old @bookings().sum(run => run.cost) + task.cost > @fallback_period {
+  spec taken = old @bookings().sum(run => run.cost) + paused_work(old @members)
+
+  claim if taken + task.cost > @fallback_period {
     fails :no_fallback_room
   } else if every reading: Reading { task.safe_wait(reading) < task.cost } {
     fails :never_on_time
@@ -184,7 +219,7 @@ pub fn Kernel.add(edit self, task: Task) -> TaskId fails Refusal {
   claim @bookings_moved == old @bookings_moved + count_moved(old @bookings(), @bookings())
   claim @runs == old @runs and @alarms == old @alarms and @last_alarm == old @last_alarm
 
-  if @table.load + task.cost > @fallback_period { fail :no_fallback_room }
+  if @table.load + @paused_load + task.cost > @fallback_period { fail :no_fallback_room }
   if not task.can_be_on_time() { fail :never_on_time }
 
   id = TaskId(@members.size)
@@ -197,10 +232,10 @@ pub fn Kernel.add(edit self, task: Task) -> TaskId fails Refusal {
 // The end of the last run, or the time given to `idle_until` if that's later.
 pub fn Kernel.now(self) -> Tick { @table.now }
 
-// The booked runs, soonest first. There's one for each task.
+// The booked runs, soonest first. There's one for each active task.
 pub fn Kernel.bookings(self) -> [Run] { @table.runs }
 
-// The run to do next, or none if there are no tasks.
+// The run to do next, or none if no task is active.
 pub fn Kernel.next(self) -> Run? {
   claim result == @bookings().first()
 
@@ -376,8 +411,34 @@ fn alarm_cause(limits: Limits, reading: Reading?, ticks_late: Int) -> Cause? {
   if ticks_late > 0 { :late(ticks_late) } else { none }
 }
 
-// Moves the clock on while nothing runs. Call it before adding a task between runs, so that no run
-// is booked in time that has already been slept through.
+// Drops a task's booking, and ends the promise that was made for it. It keeps its room in the
+// fallback period, so it can always be resumed. If it's already paused, nothing changes.
+pub fn Kernel.pause(edit self, id: TaskId) fails Refusal {
+  if id >= @members.size { fail :no_such_task }
+
+  edit member = @members[id]
+  if member.phase is :paused { return }
+
+  add_to_count(edit @stopped_fallback_runs, member.fallback_runs(@fallback_period, @table.now))
+  @paused_load += @table.cancel(id).cost
+  member.phase = :paused
+}
+
+// Books a paused task as soon as there's room, like a new one. If it's active, nothing changes.
+pub fn Kernel.resume(edit self, id: TaskId) fails Refusal {
+  if id >= @members.size { fail :no_such_task }
+
+  edit member = @members[id]
+  if member.phase is not :paused { return }
+
+  booking = @table.add(id, member.task.cost)
+  add_to_count(edit @bookings_moved, booking.pulled)
+  @paused_load -= member.task.cost
+  member.phase = :starting
+}
+
+// Moves the clock on while nothing runs. The calls that are made between runs act at `now()`, so
+// call this first, or they may book a run in time that has already been slept through.
 pub fn Kernel.idle_until(edit self, time: Int) fails Refusal {
   claim never allocates
   claim @bookings() == old @bookings()
@@ -405,11 +466,13 @@ pub fn Kernel.report(self) -> Report {
   claim result.runs == @runs and result.bookings_moved == @bookings_moved
   claim result.alarms == @alarms and result.last_alarm == @last_alarm
   claim result.task_alarms == @members.map(member => member.alarms)
+  claim result.task_states == @members.map(member => member.phase.state())
   claim result.task_alarms.sum(alarms => alarms.count) == result.alarms
   claim result.fallback_runs
-    == @members.sum(member => member.fallback_runs(@fallback_period, @now()))
+    == @stopped_fallback_runs
+      + @members.sum(member => member.fallback_runs(@fallback_period, @now()))
 
-  var fallback_runs: Count = 0
+  var fallback_runs: Count = @stopped_fallback_runs
   for member in @members {
     add_to_count(edit fallback_runs, member.fallback_runs(@fallback_period, @table.now))
   }
@@ -421,9 +484,11 @@ pub fn Kernel.report(self) -> Report {
     alarms: @alarms,
     last_alarm: @last_alarm,
     task_alarms: @members.map(member => member.alarms),
+    task_states: @members.map(member => member.phase.state()),
   }
 }
 
+// The runs of the task's fixed rate since it last started.
 fn Member.fallback_runs(self, period: Span, now: Tick) -> Count {
   // Of the runs at the fallback rate, the last one that's counted has ended, and the next hasn't.
   claim if @phase is :running(History { first_end, .. }) {

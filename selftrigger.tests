@@ -280,6 +280,7 @@ test "a refusal says why" {
     "that time has already passed",
     "the clock can't pass tick 4611686018427387904",
     "the task would be late even with its best reading",
+    "there is no such task",
   ]
 }
 
@@ -327,6 +328,7 @@ test "the report counts old and new bookings that moved, and keeps the last alar
     alarms: 1,
     last_alarm: alarm,
     task_alarms: [TaskAlarms { count: 1, last: alarm }, TaskAlarms {}, TaskAlarms {}],
+    task_states: [:active, :active, :active],
   }
 }
 
@@ -377,4 +379,66 @@ test "the runs saved in a long sleep can go past 32 bits" {
   expect kernel.step(0) is none
   kernel.idle_until(999_999_999_999)
   expect kernel.report().runs_saved() == 499_999_999_999
+}
+
+test "a paused task has no booking and saves no runs, until its first run after resuming" {
+  var kernel = heater_kernel()
+  expect kernel.step(26_000) is none
+  kernel.idle_until(20_800)
+  for _ in 0..2 { kernel.pause(0) }
+  expect kernel.next() is none
+  expect kernel.report().task_states == [:paused] and kernel.report().runs_saved() == 4
+
+  kernel.idle_until(1_000_000)
+  expect kernel.report().runs_saved() == 4
+  for _ in 0..2 { kernel.resume(0) }
+  expect kernel.layout() == "0@1000000"
+  expect kernel.report().task_states == [:active] and kernel.report().runs_saved() == 4
+
+  expect kernel.step(26_000) is none
+  kernel.idle_until(1_010_800)
+  expect kernel.report().runs == 2 and kernel.report().runs_saved() == 6
+}
+
+test "a first run that's pulled into freed room counts from where it really happens" {
+  var kernel = small_kernel(3)
+  kernel.pause(0)
+  expect kernel.add(Task { ..small_task, cost: 15 }) == 3
+  expect kernel.layout() == "1@0 2@10 3@20" and kernel.report().bookings_moved == 2
+  expect kernel.step(50) is none
+  expect kernel.report().runs == 1 and kernel.report().runs_saved() == 0
+}
+
+test "a paused task keeps its room, so it can be resumed in a kernel that has since filled up" {
+  var kernel = kernel_with(30, [10, 15])
+  kernel.pause(0)
+  expect kernel.add(task_costing(6)) fails :no_fallback_room
+  expect kernel.add(task_costing(5)) == 2
+  expect kernel.layout() == "2@0 1@10"
+  kernel.resume(0)
+  expect kernel.layout() == "2@0 1@5 0@20" and kernel.report().bookings_moved == 1
+}
+
+test "a run that was next can't be completed once its task is paused" {
+  var kernel = small_kernel(2)
+  run = kernel.next() else panic("there are tasks")
+  kernel.pause(0)
+  expect kernel.complete(run, 50) fails :not_next
+}
+
+test "a task can be paused and resumed at the clock's last tick" {
+  var kernel = small_kernel(1)
+  kernel.pause(0)
+  kernel.idle_until(last_tick)
+  kernel.resume(0)
+  expect kernel.next()?.start == last_tick
+}
+
+test "a number that was never issued is refused, and changes nothing" {
+  var kernel = small_kernel(1)
+  report = kernel.report()
+  id = each(u32(1), u32.max_value())
+  expect kernel.pause(id) fails :no_such_task
+  expect kernel.resume(id) fails :no_such_task
+  expect kernel.layout() == "0@0" and kernel.report() == report
 }

@@ -1,4 +1,5 @@
-// The ordered table of booked runs. It has one run for each task, and knows nothing of readings.
+// The ordered table of booked runs. It has at most one for each task, and knows nothing of
+// readings.
 //
 // A booked run may be pulled earlier but never pushed later, so its end is its deadline. Runs that
 // are kept in order of deadline fit whenever any order would, so no other order is ever tried.
@@ -31,7 +32,7 @@ pub type Timetable {
   pub readonly load: Size = 0,
 }
   claim is_in_order(@runs, @now)
-  claim has_each_task_once(@runs)
+  claim has_no_task_twice(@runs)
   claim @load == work(@runs) and @runs.size <= @load
   claim @now <= last_tick and @load < 1 << 31
 
@@ -43,9 +44,9 @@ data Spot { after: Size, start: Tick }
 
 pub fn Timetable.new() -> Timetable { Timetable {} }
 
-// Books a new task's first run, as soon as it can start without delaying another.
+// Books a task's first run, as soon as it can start without delaying another.
 pub fn Timetable.add(edit self, task: TaskId, cost: Span) -> Booking {
-  proved require task == @runs.size and @load + cost < 1 << 31
+  proved require not is_booked(@runs, task) and @load + cost < 1 << 31
   claim @now == old @now and @load == old @load + cost and @runs.size == old @runs.size + 1
   claim @runs.has(Run { task, start: result.start, cost })
   claim result.start <= @now + old @load
@@ -81,6 +82,21 @@ pub fn Timetable.rebook_first(edit self, latest: Int) -> Booking {
   move_first(edit @runs, @now, latest)
 }
 
+// Drops a task's run and returns it. The others stay where they are.
+pub fn Timetable.cancel(edit self, task: TaskId) -> Run {
+  proved require is_booked(@runs, task)
+
+  run = @runs.remove(@place_of(task))
+  @load -= run.cost
+  run
+}
+
+fn Timetable.place_of(self, task: TaskId) -> Size {
+  proved require is_booked(@runs, task)
+
+  @runs.find_where(run => run.task == task) else panic("the task is booked")
+}
+
 // Moves the clock on through a time in which nothing is booked.
 pub fn Timetable.idle_until(edit self, time: Tick) {
   require @now <= time <= last_tick, @runs.is_empty() or time <= @runs[0].start
@@ -91,11 +107,11 @@ pub fn Timetable.idle_until(edit self, time: Tick) {
 // Gives runs[0] a new start, and moves it to its place among the others.
 fn move_first(edit runs: [Run], now: Tick, latest: Int) -> Booking {
   require runs.size > 0
-  proved require is_in_order(runs[1..], now) and has_each_task_once(runs)
+  proved require is_in_order(runs[1..], now) and has_no_task_twice(runs)
   proved require now <= last_tick and work(runs) < 1 << 31 and latest <= max_start
   spec others = (old runs)[1..]
 
-  claim is_in_order(runs, now) and has_each_task_once(runs) and work(runs) == work(old runs)
+  claim is_in_order(runs, now) and has_no_task_twice(runs) and work(runs) == work(old runs)
   claim runs.has(Run { ..(old runs)[0], start: result.start })
   claim result.start <= max(latest, now + work(others))
   claim result.start == find_spot(others, now, (old runs)[0].cost, latest).start
@@ -231,10 +247,14 @@ pub spec fn is_in_order(runs: [Run], now: Int) -> Bool {
   }
 }
 
-pub spec fn has_each_task_once(runs: [Run]) -> Bool {
-  (every run in runs { run.task < runs.size }) and every j in 0..runs.size {
+pub spec fn has_no_task_twice(runs: [Run]) -> Bool {
+  every j in 0..runs.size {
     every i in 0..j { runs[i].task != runs[j].task }
   }
+}
+
+pub spec fn is_booked(runs: [Run], task: Int) -> Bool {
+  any run in runs { run.task == task }
 }
 
 pub spec fn is_no_later(run: Run, before: Run) -> Bool {

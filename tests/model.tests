@@ -2,19 +2,31 @@
 // with it.
 
 import random
-import selftrigger { Alarm, Cause, Drift, Kernel, Limits, Report, Run, Task, TaskAlarms }
+import selftrigger { Alarm, Cause, Drift, Kernel, Limits, Report, Run, Task, TaskAlarms, TaskState }
 
 type Cost = Int where 1 <= it <= 6
 type Rate = Int where 1 <= it <= 4
 type Level = Int where -2 <= it <= 42
-type Step = add(Cost, Rate, Rate) | read(Level) | lose_reading | idle(Rate)
+type Number = u32 where it <= 4
+
+type Step =
+  | add(Cost, Rate, Rate)
+  | read(Level)
+  | lose_reading
+  | idle(Rate)
+  | pause(Number)
+  | resume(Number)
+
+// A task's fixed rate, from a first run until it was stopped, if it has been.
+type FixedRate { first: Run, stopped_at: Int? = none }
 
 type Model {
   fallback_period: Int,
   now: Int = 0,
   tasks: List<Task> = [],
+  states: List<TaskState> = [],
   booked: List<Run> = [],
-  first_runs: List<Run> = [],
+  fixed_rates: List<FixedRate> = [],
   readings: List<(u32, i32)> = [],
   alarms: List<Alarm> = [],
   report: Report = Report {
@@ -24,6 +36,7 @@ type Model {
     alarms: 0,
     last_alarm: none,
     task_alarms: [],
+    task_states: [],
   },
 }
 
@@ -58,7 +71,28 @@ fn Model.book(edit self, task: u32, latest: Int) -> Int {
 fn Model.add(edit self, task: Task) {
   id = u32(@tasks.size)
   @tasks.push(task)
+  @states.push(:active)
   _ = @book(id, @now)
+}
+
+fn Model.stop(edit self, id: u32, state: TaskState) {
+  @states[id] = state
+  @booked.retain(run => run.task != id)
+  for edit rate in @fixed_rates {
+    if rate.first.task == id and rate.stopped_at is none { rate.stopped_at = @now }
+  }
+}
+
+fn Model.resume(edit self, id: u32) {
+  if @states[id] == :paused { _ = @book(id, @now) }
+  @states[id] = :active
+}
+
+fn Model.has_task(self, id: u32) -> Bool { id < @tasks.size }
+
+// Whether the task is active, and has run since it was added or resumed.
+fn Model.is_running(self, id: u32) -> Bool {
+  @fixed_rates.any(rate => rate.first.task == id and rate.stopped_at is none)
 }
 
 fn stays_inside(task: Task, reading: Int, ticks: Int) -> Bool {
@@ -87,7 +121,7 @@ fn Model.complete(edit self, reading: i32?) -> Alarm? {
   task = @tasks[run.task]
   @now = run.start + run.cost
   @report.runs += 1
-  if not @first_runs.any(first => first.task == run.task) { @first_runs.push(run) }
+  if not @is_running(run.task) { @fixed_rates.push(FixedRate { first: run }) }
 
   var latest = run.start + @fallback_period
   if reading is some(value) {
@@ -121,8 +155,9 @@ fn Model.task_alarms(self) -> List<TaskAlarms> {
 
 fn Model.fallback_runs(self) -> Int {
   var count = 0
-  for run in @first_runs {
-    for _ in run.start + run.cost..=@now by @fallback_period { count += 1 }
+  for rate in @fixed_rates {
+    until = rate.stopped_at else @now
+    for _ in rate.first.start + rate.first.cost..=until by @fallback_period { count += 1 }
   }
 
   count
@@ -168,12 +203,35 @@ fn Pair.idle(edit self, ticks: Int) {
   @compare()
 }
 
+fn Pair.pause(edit self, id: u32) {
+  if @model.has_task(id) {
+    @kernel.pause(id)
+    @model.stop(id, :paused)
+  } else {
+    expect @kernel.pause(id) fails :no_such_task
+  }
+
+  @compare()
+}
+
+fn Pair.resume(edit self, id: u32) {
+  if @model.has_task(id) {
+    @kernel.resume(id)
+    @model.resume(id)
+  } else {
+    expect @kernel.resume(id) fails :no_such_task
+  }
+
+  @compare()
+}
+
 fn Pair.compare(self) {
   expect @kernel.bookings() == @model.booked and @kernel.now() == @model.now
   expect @kernel.report() == Report {
     ..@model.report,
     fallback_runs: @model.fallback_runs(),
     task_alarms: @model.task_alarms(),
+    task_states: @model.states,
   }
 }
 
@@ -194,7 +252,18 @@ test "the kernel agrees with the plain version" (steps: List<Step>) {
       :read(level) => pair.complete(i32(level))
       :lose_reading => pair.complete(none)
       :idle(ticks) => pair.idle(ticks)
+      :pause(id) => pair.pause(id)
+      :resume(id) => pair.resume(id)
     }
+  }
+}
+
+// Makes one of the calls that take a task's number, which may be one that hasn't been issued.
+fn Pair.interrupt(edit self, edit rng: random.Rng) {
+  id = u32(rng.below(@model.tasks.size + 1))
+  match rng.below(3) {
+    0 => @pause(id)
+    else => @resume(id)
   }
 }
 
@@ -202,7 +271,10 @@ test "the kernel agrees with the plain version" (steps: List<Step>) {
 // chains.
 test "a crowded kernel agrees with the plain version" (seed: u32) {
   var rng = random.new(seed), pair = Pair.new(150)
+  is_interrupted = each(false, true)
   for step in 0..200 {
+    if is_interrupted and rng.below(3) == 0 { pair.interrupt(edit rng) }
+
     if step < 20 or rng.below(10) == 0 {
       low = i32(rng.below(2_000_000) - 1_000_000)
       drift = Drift { amount: i32(3 + rng.below(2)), per: 2 }
@@ -210,7 +282,8 @@ test "a crowded kernel agrees with the plain version" (seed: u32) {
       continue
     }
 
-    low = pair.model.tasks[pair.model.booked[0].task].limits.low
+    next = pair.model.booked.first() else continue
+    low = pair.model.tasks[next.task].limits.low
     match rng.below(10) {
       0 => pair.complete(none)
       1 => pair.idle(rng.below(50))
