@@ -43,4 +43,5 @@ None.
 - A task that's paused, or hasn't run since it was added or resumed, just takes a change's settings, with no move or alarm.
 - A pause drops the task's booking and ends its promise, and moves nothing. The task keeps its number, its alarms, its most recent reading and its room in the fallback period. Pausing a paused task, or resuming an active one, succeeds and changes nothing.
 - A removal is a pause for good, of an active or a paused task, and frees its room. Its number is never given again, and its alarms stay in the report.
+- Numbers are 32-bit, so after 2^32 tasks `add` is refused as `out_of_numbers`, if nothing else refuses it.
 - The report says whether each task is active, paused or removed.

@@ -48,6 +48,7 @@ pub type Refusal =
   | end_of_time
   | never_on_time
   | no_such_task
+  | out_of_numbers
 
 Refusal is Shown {
   fn text(self) -> Text {
@@ -59,6 +60,7 @@ Refusal is Shown {
       :end_of_time => "the clock can't pass tick {last_tick}"
       :never_on_time => "the task would be late even with its best reading"
       :no_such_task => "there is no such task"
+      :out_of_numbers => "every task number has been used"
     }
   }
 }
@@ -69,7 +71,7 @@ pub type Count = Int where it >= 0
 pub data TaskAlarms { count: Count = 0, last: Alarm? = none }
 
 // Only an active task has a booking.
-pub type TaskState = active | paused
+pub type TaskState = active | paused | removed
 
 // What has happened so far.
 pub data Report {
@@ -93,11 +95,12 @@ pub fn Report.runs_saved(self) -> Int {
 }
 
 // A task that's added or resumed is `starting` until it has had a run.
-type Phase = starting | running(History) | paused
+type Phase = starting | running(History) | paused | removed
 
 table Phase.state(self) -> TaskState {
   :starting or :running(_) => :active
   :paused                  => :paused
+  :removed                 => :removed
 }
 
 // What's kept of a task's runs since it was added or last resumed.
@@ -138,8 +141,9 @@ pub type Kernel {
   claim @paused_load == paused_work(@members)
   claim @table.load + @paused_load <= @fallback_period
 
-  // No call, even one that's written later, can turn the clock back or change a task. Nor can it
-  // delay or drop a booking, unless it counts that run as done or its task is no longer active.
+  // No call, even one that's written later, can turn the clock back, change a task or bring back
+  // one that was removed. Nor can it delay or drop a booking, unless it counts that run as done or
+  // its task is no longer active.
   claim every pub method {
     spec done = @runs - old @runs
     @now() >= old @now()
@@ -163,6 +167,7 @@ spec fn paused_work(members: [Member]) -> Int {
 spec fn keeps_tasks(before: [Member], after: [Member]) -> Bool {
   before.size <= after.size and every id, member in before {
     after[id].task == member.task
+      and (if member.phase is :removed { after[id] == member })
       and if member.phase is :running(history) {
         after[id].phase.state() is not :active
           or (after[id].phase is :running(later) and later.first_end == history.first_end)
@@ -188,6 +193,8 @@ pub fn Kernel.add(edit self, task: Task) -> TaskId fails Refusal {
     fails :no_fallback_room
   } else if every reading: Reading { task.safe_wait(reading) < task.cost } {
     fails :never_on_time
+  } else if old @members.size > TaskId.max_value() {
+    fails :out_of_numbers
   } else {
     succeeds
   }
@@ -222,7 +229,7 @@ pub fn Kernel.add(edit self, task: Task) -> TaskId fails Refusal {
   if @table.load + @paused_load + task.cost > @fallback_period { fail :no_fallback_room }
   if not task.can_be_on_time() { fail :never_on_time }
 
-  id = TaskId(@members.size)
+  id = TaskId.of(@members.size) else fail :out_of_numbers
   booking = @table.add(id, task.cost)
   @members.push(Member { task })
   add_to_count(edit @bookings_moved, booking.pulled)
@@ -414,7 +421,7 @@ fn alarm_cause(limits: Limits, reading: Reading?, ticks_late: Int) -> Cause? {
 // Drops a task's booking, and ends the promise that was made for it. It keeps its room in the
 // fallback period, so it can always be resumed. If it's already paused, nothing changes.
 pub fn Kernel.pause(edit self, id: TaskId) fails Refusal {
-  if id >= @members.size { fail :no_such_task }
+  if not @has_task(id) { fail :no_such_task }
 
   edit member = @members[id]
   if member.phase is :paused { return }
@@ -426,7 +433,7 @@ pub fn Kernel.pause(edit self, id: TaskId) fails Refusal {
 
 // Books a paused task as soon as there's room, like a new one. If it's active, nothing changes.
 pub fn Kernel.resume(edit self, id: TaskId) fails Refusal {
-  if id >= @members.size { fail :no_such_task }
+  if not @has_task(id) { fail :no_such_task }
 
   edit member = @members[id]
   if member.phase is not :paused { return }
@@ -435,6 +442,18 @@ pub fn Kernel.resume(edit self, id: TaskId) fails Refusal {
   add_to_count(edit @bookings_moved, booking.pulled)
   @paused_load -= member.task.cost
   member.phase = :starting
+}
+
+// Pauses a task for good, and frees its room. Its number is never given again, and its alarms stay
+// in the report.
+pub fn Kernel.remove(edit self, id: TaskId) fails Refusal {
+  @pause(id)
+  @paused_load -= @members[id].task.cost
+  @members[id].phase = :removed
+}
+
+fn Kernel.has_task(self, id: TaskId) -> Bool {
+  id < @members.size and @members[id].phase is not :removed
 }
 
 // Moves the clock on while nothing runs. The calls that are made between runs act at `now()`, so

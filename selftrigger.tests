@@ -281,6 +281,7 @@ test "a refusal says why" {
     "the clock can't pass tick 4611686018427387904",
     "the task would be late even with its best reading",
     "there is no such task",
+    "every task number has been used",
   ]
 }
 
@@ -434,10 +435,43 @@ test "a task can be paused and resumed at the clock's last tick" {
   expect kernel.next()?.start == last_tick
 }
 
-test "a number that was never issued is refused, and changes nothing" {
-  var kernel = small_kernel(1)
+test "a removal frees a task's room, but not its number or its alarms" {
+  var kernel = Kernel.new(100)
+  task = Task { ..small_task_within(0, 1000), cost: 60 }
+  expect kernel.add(task) == 0
+  alarm = kernel.step(1001)
+  kernel.pause(0)
+  expect kernel.add(Task { ..task, cost: 41 }) fails :no_fallback_room
+  kernel.remove(0)
+  expect kernel.add(Task { ..task, cost: 41 }) == 1
+  expect kernel.layout() == "1@60"
+  expect kernel.resume(0) fails :no_such_task
+  expect kernel.pause(2) fails :no_such_task
+  expect kernel.report().task_states == [:removed, :active]
+  expect kernel.report().task_alarms == [TaskAlarms { count: 1, last: alarm }, TaskAlarms {}]
+}
+
+test "a fixed rate stops once, and keeps a run that ends just then" {
+  (time, saved) = each((20_799, 3), (20_800, 4))
+  var kernel = heater_kernel()
+  expect kernel.step(26_000) is none
+  kernel.idle_until(time)
+  if each(false, true) {
+    kernel.pause(0)
+    kernel.idle_until(500_000)
+  }
+
+  kernel.remove(0)
+  kernel.idle_until(1_000_000)
+  expect kernel.next() is none and kernel.report().runs_saved() == saved
+}
+
+test "a number that was removed or never issued is refused, and changes nothing" {
+  var kernel = small_kernel(2)
+  kernel.remove(1)
   report = kernel.report()
-  id = each(u32(1), u32.max_value())
+  id = each(u32(1), 2, u32.max_value())
+  expect kernel.remove(id) fails :no_such_task
   expect kernel.pause(id) fails :no_such_task
   expect kernel.resume(id) fails :no_such_task
   expect kernel.layout() == "0@0" and kernel.report() == report

@@ -16,6 +16,7 @@ type Step =
   | idle(Rate)
   | pause(Number)
   | resume(Number)
+  | remove(Number)
 
 // A task's fixed rate, from a first run until it was stopped, if it has been.
 type FixedRate { first: Run, stopped_at: Int? = none }
@@ -88,7 +89,16 @@ fn Model.resume(edit self, id: u32) {
   @states[id] = :active
 }
 
-fn Model.has_task(self, id: u32) -> Bool { id < @tasks.size }
+fn Model.has_task(self, id: u32) -> Bool { id < @tasks.size and @states[id] != :removed }
+
+fn Model.room_taken(self) -> Int {
+  var total = 0
+  for id, task in @tasks {
+    if @states[id] != :removed { total += task.cost }
+  }
+
+  total
+}
 
 // Whether the task is active, and has run since it was added or resumed.
 fn Model.is_running(self, id: u32) -> Bool {
@@ -171,7 +181,7 @@ fn Pair.new(fallback_period: Int) -> Pair {
 }
 
 fn Pair.add(edit self, task: Task) {
-  if @model.tasks.sum(other => other.cost) + task.cost > @model.fallback_period {
+  if @model.room_taken() + task.cost > @model.fallback_period {
     expect @kernel.add(task) fails :no_fallback_room
   } else if not can_be_on_time(task) {
     expect @kernel.add(task) fails :never_on_time
@@ -225,6 +235,17 @@ fn Pair.resume(edit self, id: u32) {
   @compare()
 }
 
+fn Pair.remove(edit self, id: u32) {
+  if @model.has_task(id) {
+    @kernel.remove(id)
+    @model.stop(id, :removed)
+  } else {
+    expect @kernel.remove(id) fails :no_such_task
+  }
+
+  @compare()
+}
+
 fn Pair.compare(self) {
   expect @kernel.bookings() == @model.booked and @kernel.now() == @model.now
   expect @kernel.report() == Report {
@@ -254,6 +275,7 @@ test "the kernel agrees with the plain version" (steps: List<Step>) {
       :idle(ticks) => pair.idle(ticks)
       :pause(id) => pair.pause(id)
       :resume(id) => pair.resume(id)
+      :remove(id) => pair.remove(id)
     }
   }
 }
@@ -261,8 +283,9 @@ test "the kernel agrees with the plain version" (steps: List<Step>) {
 // Makes one of the calls that take a task's number, which may be one that hasn't been issued.
 fn Pair.interrupt(edit self, edit rng: random.Rng) {
   id = u32(rng.below(@model.tasks.size + 1))
-  match rng.below(3) {
-    0 => @pause(id)
+  match rng.below(8) {
+    0 => @remove(id)
+    1 | 2 => @pause(id)
     else => @resume(id)
   }
 }
