@@ -23,7 +23,8 @@ pub type Tick = timetable.Tick
 pub type TaskId = timetable.TaskId
 pub type Run = timetable.Run
 
-// A promise that the kernel couldn't make. `at` is the end of the run that found it out.
+// A promise that the kernel couldn't make. `at` is the end of the run that found it out, or the
+// time of the change that did.
 pub data Alarm { task: TaskId, at: Tick, cause: Cause }
 
 // `late` holds how many ticks after its latest safe start the next run was booked.
@@ -103,12 +104,15 @@ table Phase.state(self) -> TaskState {
   :removed                 => :removed
 }
 
-// What's kept of a task's runs since it was added or last resumed.
-data History { first_end: Tick }
+// What's kept of a task's runs since it was added or last resumed. `last_result` is none if the
+// last one got no reading.
+data History { first_end: Tick, last_start: Tick, last_result: Reading? }
 
-// `last_reading` is the most recent one that the task's sensor gave, however long ago.
+// `last_reading` is the most recent one that the task's sensor gave, however long ago. The value
+// may since have moved at any bound that the task has had, so `fastest_drift` is the one in force.
 type Member {
   task: Task,
+  fastest_drift: Drift,
   phase: Phase = :starting,
   last_reading: Reading? = none,
   alarms: TaskAlarms = TaskAlarms {},
@@ -141,9 +145,9 @@ pub type Kernel {
   claim @paused_load == paused_work(@members)
   claim @table.load + @paused_load <= @fallback_period
 
-  // No call, even one that's written later, can turn the clock back, change a task or bring back
-  // one that was removed. Nor can it delay or drop a booking, unless it counts that run as done or
-  // its task is no longer active.
+  // No call, even one that's written later, can turn the clock back, change a task's cost or bring
+  // back one that was removed. Nor can it delay or drop a booking, unless it counts that run as
+  // done or its task is no longer active.
   claim every pub method {
     spec done = @runs - old @runs
     @now() >= old @now()
@@ -166,7 +170,7 @@ spec fn paused_work(members: [Member]) -> Int {
 // unless that has been stopped.
 spec fn keeps_tasks(before: [Member], after: [Member]) -> Bool {
   before.size <= after.size and every id, member in before {
-    after[id].task == member.task
+    after[id].task.cost == member.task.cost
       and (if member.phase is :removed { after[id] == member })
       and if member.phase is :running(history) {
         after[id].phase.state() is not :active
@@ -231,7 +235,7 @@ pub fn Kernel.add(edit self, task: Task) -> TaskId fails Refusal {
 
   id = TaskId.of(@members.size) else fail :out_of_numbers
   booking = @table.add(id, task.cost)
-  @members.push(Member { task })
+  @members.push(Member { task, fastest_drift: task.drift })
   add_to_count(edit @bookings_moved, booking.pulled)
   id
 }
@@ -273,6 +277,8 @@ pub fn Kernel.complete(edit self, run: Run, reading: Reading?) -> Alarm? fails R
   claim every id, member in @members {
     if id != run.task { member == (old @members)[id] }
   }
+
+  claim every id, member in @members { member.task == (old @members)[id].task }
 
   // A reading stands until the same task gets another.
   claim if succeeds {
@@ -362,41 +368,54 @@ pub fn Kernel.complete(edit self, run: Run, reading: Reading?) -> Alarm? fails R
   if run.end() > last_tick { fail :end_of_time }
 
   edit member = @members[run.task]
-  latest = run.start + member.wait_after(reading, @fallback_period)
   member.record(run, reading)
+  latest = run.start + member.wait_after(reading, @fallback_period)
 
   booking = @table.rebook_first(latest)
   add_to_count(edit @runs, 1)
-  add_to_count(edit @bookings_moved, booking.pulled + Int(booking.start < latest))
+  add_to_count(edit @bookings_moved, booking.moves(latest))
 
   cause = try alarm_cause(member.task.limits, reading, booking.start - latest)
-  alarm = Alarm { task: run.task, at: @table.now, cause }
+  @raise(run.task, cause)
+}
+
+fn Kernel.raise(edit self, id: TaskId, cause: Cause) -> Alarm {
+  require id < @members.size
+
+  alarm = Alarm { task: id, at: @table.now, cause }
   add_to_count(edit @alarms, 1)
   @last_alarm = alarm
-  add_to_count(edit member.alarms.count, 1)
-  member.alarms.last = alarm
+  edit own = @members[id].alarms
+  add_to_count(edit own.count, 1)
+  own.last = alarm
   alarm
 }
 
 fn Member.record(edit self, run: Run, reading: Reading?) {
   require run.end() <= last_tick
 
-  if @phase is :starting { @phase = :running(History { first_end: run.end() }) }
-  if reading is not none { @last_reading = reading }
+  first_end = if @phase is :running(history) { history.first_end } else { run.end() }
+  @phase = :running(History { first_end, last_start: run.start, last_result: reading })
+  if reading is not none {
+    @last_reading = reading
+    @fastest_drift = @task.drift
+  }
 }
 
+fn Member.settings_in_force(self) -> Task { Task { ..@task, drift: @fastest_drift } }
+
 fn Member.wait_after(self, reading: Reading?, fallback_period: Span) -> Int {
-  if reading is some(value) { return @task.safe_wait(value) }
+  if reading is some(value) { return @settings_in_force().safe_wait(value) }
 
   last = @last_reading else return fallback_period
-  min(@task.safe_wait(last), fallback_period)
+  min(@settings_in_force().safe_wait(last), fallback_period)
 }
 
 // The start that a task asks for, when `run` takes this reading.
 spec fn Kernel.latest_start(self, run: Run, reading: Reading?) -> Int {
   run.start + match (reading, @members[run.task].last_reading) {
     (some(value), _) => @safe_wait(run.task, value)
-    (none, some(last)) => min(@safe_wait(run.task, last), @fallback_period)
+    (none, some(last)) => min(@wait_in_force(run.task, last), @fallback_period)
     (none, none) => @fallback_period
   }
 }
@@ -416,6 +435,35 @@ fn alarm_cause(limits: Limits, reading: Reading?, ticks_late: Int) -> Cause? {
   value = reading else return :no_reading
   if limits.margin(value) < 0 { return :outside_limits }
   if ticks_late > 0 { :late(ticks_late) } else { none }
+}
+
+// Gives a task new limits and a new drift bound. A slower bound only applies from its next reading.
+//
+// Its last run is then judged again. If it isn't booked by the start that it would have asked for
+// with these settings, it's booked afresh. The result is the alarm, if any, that the run would
+// raise with that booking. A task that's paused, or hasn't run since it was added or resumed, just
+// takes the settings.
+pub fn Kernel.change(edit self, id: TaskId, limits: Limits, drift: Drift) -> Alarm? fails Refusal {
+  if not @has_task(id) { fail :no_such_task }
+
+  edit member = @members[id]
+  changed = Task { limits, drift, cost: member.task.cost }
+  if not changed.can_be_on_time() { fail :never_on_time }
+
+  member.task = changed
+  if drift.is_faster_than(member.fastest_drift) { member.fastest_drift = drift }
+
+  :running(History { last_start, last_result, .. }) = member.phase else return none
+  latest = last_start + member.wait_after(last_result, @fallback_period)
+  var start = @table.start_of(id)
+  if start > latest {
+    booking = @table.bring_forward(id, latest)
+    add_to_count(edit @bookings_moved, booking.moves(latest))
+    start = booking.start
+  }
+
+  cause = try alarm_cause(limits, last_result, start - latest)
+  @raise(id, cause)
 }
 
 // Drops a task's booking, and ends the promise that was made for it. It keeps its room in the

@@ -471,8 +471,122 @@ test "a number that was removed or never issued is refused, and changes nothing"
   kernel.remove(1)
   report = kernel.report()
   id = each(u32(1), 2, u32.max_value())
+  expect kernel.change(id, small_task.limits, small_task.drift) fails :no_such_task
+  expect kernel.change(id, Limits { low: 5, high: 5 }, small_task.drift) fails :no_such_task
   expect kernel.remove(id) fails :no_such_task
   expect kernel.pause(id) fails :no_such_task
   expect kernel.resume(id) fails :no_such_task
   expect kernel.layout() == "0@0" and kernel.report() == report
+}
+
+// These two change one setting, and keep the other.
+fn Kernel.set_limits(edit self, id: TaskId, low: Reading, high: Reading) -> Alarm? {
+  @change(id, Limits { low, high }, @members[id].task.drift)
+}
+
+fn Kernel.set_drift(edit self, id: TaskId, drift: Drift) -> Alarm? {
+  @change(id, @members[id].task.limits, drift)
+}
+
+fn per_minute(amount: Reading) -> Drift { Drift { amount, per: 60_000 } }
+
+test "narrower limits bring a booking forward, and wider ones leave it there" {
+  var kernel = heater_kernel()
+  expect kernel.step(26_000) is none and kernel.layout() == "0@599200"
+  kernel.idle_until(100_000)
+  expect kernel.set_limits(0, 25_500, 27_000) is none and kernel.layout() == "0@299200"
+  expect kernel.report().bookings_moved == 0
+  expect kernel.set_limits(0, 24_000, 28_000) is none and kernel.layout() == "0@299200"
+  expect kernel.step(26_000) is none and kernel.layout() == "0@1498400"
+}
+
+test "a change returns the alarm that the last run would raise, at the present time" {
+  var kernel = heater_kernel()
+  expect kernel.step(26_000) is none
+  kernel.idle_until(400_000)
+  expect kernel.set_limits(0, 25_500, 27_000)
+    == Alarm { task: 0, at: 400_000, cause: :late(100_800) }
+  expect kernel.layout() == "0@400000"
+
+  outside = Alarm { task: 0, at: 400_000, cause: :outside_limits }
+  expect kernel.set_limits(0, 26_100, 27_000) == outside
+  expect kernel.set_limits(0, 26_000, 26_002) fails :never_on_time
+  expect kernel.report().task_alarms == [TaskAlarms { count: 2, last: outside }]
+  expect kernel.step(26_500) is none and kernel.layout() == "0@639200"
+}
+
+test "a faster drift bound applies at once, and a slower one from the next reading" {
+  var kernel = heater_kernel()
+  expect kernel.step(26_000) is none
+  expect kernel.set_drift(0, per_minute(50)) is none and kernel.layout() == "0@599200"
+  expect kernel.change(0, Limits { low: 25_500, high: 27_000 }, per_minute(25)) is none
+  expect kernel.layout() == "0@299200"
+  expect kernel.step(26_000) is none and kernel.layout() == "0@1498400"
+  expect kernel.set_drift(0, per_minute(200)) is none and kernel.layout() == "0@448400"
+  expect kernel.report().alarms == 0
+}
+
+test "a change pulls another booking, which stays there after a pause" {
+  var kernel = small_kernel(2)
+  for _ in 0..2 { expect kernel.step(50) is none }
+  expect kernel.layout() == "0@40 1@50"
+  expect kernel.set_limits(1, 5, 100) is none and kernel.layout() == "0@35 1@45"
+  expect kernel.report().bookings_moved == 1
+  kernel.pause(1)
+  expect kernel.layout() == "0@35"
+  kernel.resume(1)
+  expect kernel.layout() == "1@20 0@35"
+}
+
+test "a change judges a missed reading again, but a paused task just takes its settings" {
+  var kernel = heater_kernel()
+  missed = Alarm { task: 0, at: 600_000, cause: :no_reading }
+  expect kernel.step(26_000) is none
+  expect kernel.step(none) == missed and kernel.layout() == "0@604200"
+  expect kernel.set_limits(0, 25_995, 27_000) == missed and kernel.layout() == "0@601400"
+  expect kernel.report().alarms == 2
+
+  kernel.pause(0)
+  expect kernel.set_limits(0, 26_100, 27_000) is none and kernel.next() is none
+  kernel.resume(0)
+  expect kernel.layout() == "0@600000"
+  expect kernel.step(none) is not none and kernel.layout() == "0@600800"
+}
+
+test "a task that hasn't run since it was added or resumed just takes its settings" {
+  var kernel = small_kernel(2)
+  expect kernel.set_limits(1, 0, 200) is none and kernel.layout() == "0@0 1@10"
+  expect kernel.step(50) is none
+  kernel.pause(0)
+  kernel.resume(0)
+  expect kernel.set_limits(0, 60, 100) is none and kernel.layout() == "1@10 0@20"
+  expect kernel.step(100) is none and kernel.layout() == "0@20 1@100"
+}
+
+test "the fastest bound stays in force through a missed reading and a pause" {
+  var kernel = small_kernel(1)
+  expect kernel.step(50) is none
+  kernel.pause(0)
+  expect kernel.set_drift(0, Drift { amount: 2, per: 1 }) is none
+  expect kernel.set_drift(0, Drift { amount: 1, per: 2 }) is none
+  kernel.resume(0)
+  expect kernel.step(none) is not none and kernel.layout() == "0@25"
+  expect kernel.step(none) is not none and kernel.layout() == "0@40"
+  expect kernel.step(50) is none and kernel.layout() == "0@130"
+}
+
+test "new settings are accepted on their own, even if the bound in force makes them late" {
+  var kernel = small_kernel(1)
+  expect kernel.step(50) is none
+  expect kernel.change(0, Limits { low: 45, high: 55 }, Drift { amount: 1, per: 4 })
+    == Alarm { task: 0, at: 10, cause: :late(15) }
+
+  expect kernel.step(50) is none and kernel.layout() == "0@20"
+}
+
+test "a refused change doesn't leave its drift bound in force" {
+  var kernel = small_kernel(1)
+  expect kernel.step(50) is none
+  expect kernel.set_drift(0, Drift { amount: 3, per: 1 }) fails :never_on_time
+  expect kernel.set_limits(0, 0, 100) is none and kernel.layout() == "0@40"
 }

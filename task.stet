@@ -14,6 +14,10 @@ pub data Limits { low: Reading, high: Reading } where low <= high
 // reading's units in `per` ticks.
 pub data Drift { amount: Reading, per: Span } where amount >= 1
 
+pub fn Drift.is_faster_than(self, other: Drift) -> Bool {
+  Int(@amount) * other.per > Int(other.amount) * @per
+}
+
 // `cost` is the longest that one run takes, from taking its reading to acting on it.
 pub data Task { limits: Limits, drift: Drift, cost: Span }
 

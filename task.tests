@@ -45,3 +45,13 @@ test "the widest limits leave room for a cost of just under 2^30, at one unit a 
   expect task.can_be_on_time()
   expect not Task { ..task, cost: 1 << 30 }.can_be_on_time()
 }
+
+test "drift bounds are compared as exact rates" {
+  expect Drift { amount: 2, per: 3 }.is_faster_than(Drift { amount: 3, per: 5 })
+  expect not Drift { amount: 2, per: 4 }.is_faster_than(Drift { amount: 1, per: 2 })
+
+  most = i32.max_value()
+  slower = Drift { amount: most, per: most - 1 }
+  faster = Drift { amount: most - 1, per: most - 2 }
+  expect faster.is_faster_than(slower) and not slower.is_faster_than(faster)
+}

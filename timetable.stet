@@ -39,6 +39,9 @@ pub type Timetable {
 // When a new run will start, and how many of the other runs were pulled earlier to make room.
 pub data Booking { start: Tick, pulled: Size }
 
+// The new run counts as moved too, if it starts earlier than it asked to.
+pub fn Booking.moves(self, latest: Int) -> Int { @pulled + Int(@start < latest) }
+
 // Where a new run goes: after this many of the other runs, at this time.
 data Spot { after: Size, start: Tick }
 
@@ -82,6 +85,15 @@ pub fn Timetable.rebook_first(edit self, latest: Int) -> Booking {
   move_first(edit @runs, @now, latest)
 }
 
+// Books a task afresh, in place of a run that starts after `latest`, just as `rebook_first` would.
+pub fn Timetable.bring_forward(edit self, task: TaskId, latest: Int) -> Booking {
+  proved require is_booked(@runs, task) and latest < @start_of(task)
+
+  run = @runs.remove(@place_of(task))
+  @runs.insert(0, run)
+  move_first(edit @runs, @now, latest)
+}
+
 // Drops a task's run and returns it. The others stay where they are.
 pub fn Timetable.cancel(edit self, task: TaskId) -> Run {
   proved require is_booked(@runs, task)
@@ -89,6 +101,12 @@ pub fn Timetable.cancel(edit self, task: TaskId) -> Run {
   run = @runs.remove(@place_of(task))
   @load -= run.cost
   run
+}
+
+pub fn Timetable.start_of(self, task: TaskId) -> Tick {
+  proved require is_booked(@runs, task)
+
+  @runs[@place_of(task)].start
 }
 
 fn Timetable.place_of(self, task: TaskId) -> Size {
