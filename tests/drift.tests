@@ -39,3 +39,83 @@ test "without an alarm, the fastest drift never passes a limit before the next r
     }
   }
 }
+
+// A whole number of these parts of a unit covers a tick at any rate that `draw_task` gives.
+const parts = 420
+
+fn parts_per_tick(drift: Drift) -> Int { drift.amount * parts / drift.per }
+
+fn draw_task(edit rng: random.Rng) -> Task {
+  limits = Limits { low: i32(-1000 - rng.below(limit)), high: i32(1000 + rng.below(limit)) }
+  drift = Drift { amount: i32(1 + rng.below(30)), per: 1 + rng.below(7) }
+  Task { limits, drift, cost: 1 + rng.below(10) }
+}
+
+// `travel` is how far a value could have gone since its reading, and `speed` is its bound in force.
+type Watch {
+  task: Task,
+  reading: Int = 0,
+  travel: Int = 0,
+  speed: Int = 0,
+  is_running: Bool = false,
+  is_promised: Bool = false,
+}
+
+fn pass_time(edit watches: [Watch], ticks: Int) {
+  for edit watch in watches {
+    watch.travel += watch.speed * ticks
+    if watch.is_promised {
+      expect watch.reading * parts - watch.travel >= watch.task.limits.low * parts
+      expect watch.reading * parts + watch.travel <= watch.task.limits.high * parts
+    }
+  }
+}
+
+test "through changes and pauses, the drift in force never takes a promised value past a limit" (
+  seed: u32,
+) {
+  var rng = random.new(seed), kernel = Kernel.new(200), watches = List<Watch>()
+  for _ in 0..1 + rng.below(20) {
+    task = draw_task(edit rng)
+    _ = kernel.add(task)
+    watches.push(Watch { task })
+  }
+
+  for _ in 0..500 {
+    if kernel.next() is some(run) {
+      ticks = rng.below(run.start - kernel.now() + 1)
+      pass_time(edit watches, ticks)
+      kernel.idle_until(kernel.now() + ticks)
+    }
+
+    id = u32(rng.below(watches.size))
+    match rng.below(10) {
+      0 => {
+        kernel.pause(id)
+        watches[id].is_running = false
+        watches[id].is_promised = false
+      }
+      1 | 2 => kernel.resume(id)
+      3..=6 => {
+        Task { limits, drift, .. } = draw_task(edit rng)
+        edit watch = watches[id]
+        watch.is_promised = kernel.change(id, limits, drift) is none and watch.is_running
+        watch.task = Task { ..watch.task, limits, drift }
+        watch.speed = max(watch.speed, parts_per_tick(drift))
+      }
+      else => {
+        run = kernel.next() else continue
+        pass_time(edit watches, run.end() - kernel.now())
+        edit watch = watches[run.task]
+        reading: i32? = if rng.below(5) == 0 { none } else { i32(rng.below(2400) - 1200) }
+        watch.is_promised = kernel.complete(run, reading) is none
+        watch.is_running = true
+        if reading is some(value) {
+          watch.reading = value
+          watch.speed = parts_per_tick(watch.task.drift)
+          watch.travel = watch.speed * run.cost
+        }
+      }
+    }
+  }
+}

@@ -14,6 +14,7 @@ type Step =
   | read(Level)
   | lose_reading
   | idle(Rate)
+  | change(Number, Level, Rate, Rate)
   | pause(Number)
   | resume(Number)
   | remove(Number)
@@ -28,7 +29,10 @@ type Model {
   states: List<TaskState> = [],
   booked: List<Run> = [],
   fixed_rates: List<FixedRate> = [],
-  readings: List<(u32, i32)> = [],
+  // Every run that has been done, and its reading.
+  done: List<(Run, i32?)> = [],
+  // For each task, every drift bound that it has had since its most recent reading.
+  bounds: List<List<Drift>> = [],
   alarms: List<Alarm> = [],
   report: Report = Report {
     runs: 0,
@@ -73,6 +77,7 @@ fn Model.add(edit self, task: Task) {
   id = u32(@tasks.size)
   @tasks.push(task)
   @states.push(:active)
+  @bounds.push([task.drift])
   _ = @book(id, @now)
 }
 
@@ -128,20 +133,45 @@ fn safe_wait(task: Task, reading: Int) -> Int {
 
 fn Model.complete(edit self, reading: i32?) -> Alarm? {
   run = @booked.remove(0)
-  task = @tasks[run.task]
   @now = run.start + run.cost
   @report.runs += 1
   if not @is_running(run.task) { @fixed_rates.push(FixedRate { first: run }) }
 
+  @done.push((run, reading))
+  if reading is not none { @bounds[run.task] = [@tasks[run.task].drift] }
+  @judge_last_run(run.task)
+}
+
+fn Model.change(edit self, id: u32, task: Task) -> Alarm? {
+  @tasks[id] = task
+  @bounds[id].push(task.drift)
+  if @is_running(id) { @judge_last_run(id) } else { none }
+}
+
+// The wait that's safe by all of the task's bounds.
+fn Model.wait(self, id: u32, reading: Int) -> Int {
+  waits = @bounds[id].map(drift => safe_wait(Task { ..@tasks[id], drift }, reading))
+  waits.min() else panic("a task has a bound")
+}
+
+fn Model.judge_last_run(edit self, id: u32) -> Alarm? {
+  task = @tasks[id]
+  own = @done.filter(((run, _)) => run.task == id)
+  (run, reading) = own.last() else panic("the task has run")
+
   var latest = run.start + @fallback_period
   if reading is some(value) {
-    @readings.push((run.task, value))
-    latest = run.start + safe_wait(task, value)
-  } else if @readings.last_where(((id, _)) => id == run.task) is some((_, value)) {
-    latest = min(latest, run.start + safe_wait(task, value))
+    latest = run.start + @wait(id, value)
+  } else if own.filter_map(((_, earlier)) => earlier).last() is some(value) {
+    latest = min(latest, run.start + @wait(id, value))
   }
 
-  start = @book(run.task, latest)
+  var start = latest
+  if not @booked.any(booked => booked.task == id and booked.start <= latest) {
+    @booked.retain(booked => booked.task != id)
+    start = @book(id, latest)
+  }
+
   cause: Cause = match reading {
     none => :no_reading
     some(value) if not stays_inside(task, value, 0) => :outside_limits
@@ -149,7 +179,7 @@ fn Model.complete(edit self, reading: i32?) -> Alarm? {
     some(_) => return none
   }
 
-  alarm = Alarm { task: run.task, at: @now, cause }
+  alarm = Alarm { task: id, at: @now, cause }
   @alarms.push(alarm)
   @report.alarms += 1
   @report.last_alarm = alarm
@@ -208,6 +238,21 @@ fn Pair.idle(edit self, ticks: Int) {
   } else {
     @model.now = time
     @kernel.idle_until(time)
+  }
+
+  @compare()
+}
+
+fn Pair.change(edit self, id: u32, limits: Limits, drift: Drift) {
+  if @model.has_task(id) {
+    task = Task { ..@model.tasks[id], limits, drift }
+    if can_be_on_time(task) {
+      expect @kernel.change(id, limits, drift) == @model.change(id, task)
+    } else {
+      expect @kernel.change(id, limits, drift) fails :never_on_time
+    }
+  } else {
+    expect @kernel.change(id, limits, drift) fails :no_such_task
   }
 
   @compare()
@@ -273,6 +318,10 @@ test "the kernel agrees with the plain version" (steps: List<Step>) {
       :read(level) => pair.complete(i32(level))
       :lose_reading => pair.complete(none)
       :idle(ticks) => pair.idle(ticks)
+      :change(id, low, amount, per) => {
+        limits = Limits { low: i32(low), high: i32(low + 40) }
+        pair.change(id, limits, Drift { amount: i32(amount), per })
+      }
       :pause(id) => pair.pause(id)
       :resume(id) => pair.resume(id)
       :remove(id) => pair.remove(id)
@@ -283,10 +332,15 @@ test "the kernel agrees with the plain version" (steps: List<Step>) {
 // Makes one of the calls that take a task's number, which may be one that hasn't been issued.
 fn Pair.interrupt(edit self, edit rng: random.Rng) {
   id = u32(rng.below(@model.tasks.size + 1))
-  match rng.below(8) {
+  match rng.below(16) {
     0 => @remove(id)
     1 | 2 => @pause(id)
-    else => @resume(id)
+    3..=7 => @resume(id)
+    else => {
+      low = i32((@model.tasks.get(id)?.limits.low else 0) + rng.below(400) - 150)
+      limits = Limits { low, high: i32(low + rng.below(1000)) }
+      @change(id, limits, Drift { amount: i32(1 + rng.below(8)), per: 1 + rng.below(3) })
+    }
   }
 }
 
