@@ -1,7 +1,8 @@
-// A day in a simulated reef tank. The top-off reservoir runs dry in the morning, and the pH probe
-// is taken out for cleaning in the evening.
+// A day in a simulated reef tank. The top-off reservoir runs dry in the morning, and some water is
+// changed in the afternoon. In the evening, the pH probe is taken out for cleaning, and the heater
+// gets its night settings.
 
-import selftrigger { Alarm, Drift, Kernel, Limits, Reading, Run, Task }
+import selftrigger { Alarm, Drift, Kernel, Limits, Reading, Run, Task, TaskId }
 
 // A tick is a tenth of a second.
 const second = 10
@@ -11,8 +12,15 @@ const hour = 60 * minute
 const fallback_period = 5 * second
 const reservoir_runs_dry = 9 * hour
 const time_to_refill = 3 * minute
+const water_change_starts = 17 * hour
+const water_change_time = 20 * minute
 const cleaning_starts = 20 * hour
 const cleaning_time = 10 * minute
+const night_starts = 22 * hour + 10 * minute
+const night_limits = Limits { low: 24_500_000, high: 26_500_000 }
+
+// The siphon and the bucket each move the level by 40 mm in ten minutes, far past its limits.
+const siphon_rate = 6667
 
 // Values are in millionths of a degree, of a millimeter and of a pH unit. Each falls by itself, and
 // rises while its heater, pump or doser is on. The rates and the drift bound are for one tick.
@@ -30,9 +38,9 @@ fn Loop.task(self) -> Task {
   }
 }
 
-fn Loop.target(self) -> Int { (@low + @high) / 2 }
+fn Loop.id(self) -> TaskId { TaskId(Int(self)) }
 
-type Gauge { value: Int, is_on: Bool = false, runs: Int = 0 }
+type Gauge { value: Int, target: Int, is_on: Bool = false, runs: Int = 0 }
 
 // There's a gauge for each Loop. The owner refills the reservoir when the level raises an alarm.
 type Tank { gauges: List<Gauge>, time: Int = 0, refill_at: Int? = none }
@@ -49,6 +57,11 @@ fn Tank.advance_to(edit self, time: Int) {
       gauge.value += if gauge.is_on and has_supply { kind.rise } else { -kind.fall }
     }
 
+    if 0 <= @time - water_change_starts < water_change_time {
+      is_draining = @time < water_change_starts + water_change_time / 2
+      @gauges[Loop.level.id()].value += if is_draining { -siphon_rate } else { siphon_rate }
+    }
+
     @time += 1
   }
 }
@@ -61,7 +74,7 @@ fn Tank.control(edit self, run: Run) -> Reading? {
   reading: Reading? = if is_probe_out { none } else { Reading(@gauges[run.task].value) }
 
   @advance_to(run.end())
-  @gauges[run.task].is_on = reading is some(value) and value < kind.target()
+  @gauges[run.task].is_on = reading is some(value) and value < @gauges[run.task].target
   @gauges[run.task].runs += 1
   reading
 }
@@ -98,15 +111,50 @@ fn print_row(edit tank: Tank) {
   Console.print(row)
 }
 
+// Does what the owner has planned for this time, if anything.
+fn do_chores(time: Int, edit kernel: Kernel, edit tank: Tank) {
+  if time == water_change_starts {
+    // Nothing watches the level while its task is paused, so its pump mustn't be left on.
+    tank.gauges[Loop.level.id()].is_on = false
+    kernel.pause(Loop.level.id())
+    Console.print("{time_of_day(time)}  water change begins: {states(kernel)}")
+  } else if time == water_change_starts + water_change_time {
+    kernel.resume(Loop.level.id())
+    Console.print("{time_of_day(time)}  water change ends: {states(kernel)}")
+  } else if time == night_starts {
+    id = Loop.temperature.id()
+    was = booked_time(kernel, id)
+    alarm = kernel.change(id, night_limits, Loop.temperature.task().drift)
+    tank.gauges[id].target = night_limits.middle()
+    Console.print(
+      "{time_of_day(time)}  night limits for temperature: "
+        + "its next run was at {was}, and is now at {booked_time(kernel, id)}"
+    )
+
+    if alarm is some(raised) { Console.print(describe(raised)) }
+  }
+}
+
+fn states(kernel: Kernel) -> Text {
+  report = kernel.report()
+  Loop.all.map(kind => "{kind.name} {report.task_states[kind.id()].name}").join(", ")
+}
+
+fn booked_time(kernel: Kernel, id: TaskId) -> Text {
+  run = kernel.bookings().first_where(run => run.task == id) else panic("the task is active")
+  time_of_day(run.start)
+}
+
 fn main() {
   var kernel = Kernel.new(fallback_period)
   for kind in Loop.all { _ = kernel.add(kind.task()) }
 
-  var tank = Tank { gauges: Loop.all.map(kind => Gauge { value: kind.target() }) }
+  targets = Loop.all.map(kind => kind.task().limits.middle())
+  var tank = Tank { gauges: targets.map(target => Gauge { value: target, target }) }
   var previous: Alarm? = none
   Console.print(" time    deg C  runs level mm  runs       pH  runs")
-  for row_time in 2 * hour..=24 * hour by 2 * hour {
-    while kernel.next() is some(run) and run.start < row_time {
+  for time in minute..=24 * hour by minute {
+    while kernel.next() is some(run) and run.start < time {
       alarm = kernel.complete(run, tank.control(run)) else continue
       if not is_repeat(alarm, previous) { Console.print(describe(alarm)) }
       previous = alarm
@@ -116,11 +164,12 @@ fn main() {
       }
     }
 
-    tank.advance_to(row_time)
-    print_row(edit tank)
+    tank.advance_to(time)
+    kernel.idle_until(tank.time)
+    if time % (2 * hour) == 0 { print_row(edit tank) }
+    do_chores(time, edit kernel, edit tank)
   }
 
-  kernel.idle_until(tank.time)
   report = kernel.report()
   Console.print("\n{report.runs} runs, where the fallback rate takes {report.fallback_runs}")
   Console.print("{report.runs_saved()} runs saved")
