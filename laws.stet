@@ -78,7 +78,8 @@ fn no_plan_beats_complete(
 
 // No way of making room for a new task would let its first run start sooner.
 fn no_plan_beats_add(kernel: Kernel, task: Task, first: Run, plan: [Run]) -> ProofOnly<Bool> {
-  proved require kernel.table.load + task.cost <= kernel.fallback_period and task.can_be_on_time()
+  proved require kernel.room_taken() + task.cost <= kernel.fallback_period
+  proved require task.can_be_on_time() and kernel.members.size <= TaskId.max_value()
   proved require first.cost == task.cost and is_plan(plan, kernel.bookings(), first, kernel.now())
   claim succeeds and result
 

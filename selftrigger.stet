@@ -139,6 +139,10 @@ pub type Kernel {
     is_booked(@table.runs, id) == (member.phase.state() is :active)
   }
 
+  claim every member in @members {
+    if member.phase is :running(history) { history.last_start + member.task.cost <= @table.now }
+  }
+
   claim @alarms == @members.sum(member => member.alarms.count)
 
   // This is the room that's kept for the fallback rate.
@@ -161,6 +165,8 @@ pub type Kernel {
   }
 
 spec fn Kernel.state_of(self, id: TaskId) -> TaskState? { @members.get(id)?.phase.state() }
+
+spec fn Kernel.room_taken(self) -> Int { @bookings().sum(run => run.cost) + paused_work(@members) }
 
 spec fn paused_work(members: [Member]) -> Int {
   members.sum(member => if member.phase is :paused { member.task.cost } else { 0 })
@@ -191,9 +197,7 @@ pub fn Kernel.new(fallback_period: Span) -> Kernel {
 
 // Adds a task. It has no reading yet, so its first run is booked as soon as there's room.
 pub fn Kernel.add(edit self, task: Task) -> TaskId fails Refusal {
-  spec taken = old @bookings().sum(run => run.cost) + paused_work(old @members)
-
-  claim if taken + task.cost > @fallback_period {
+  claim if (old self).room_taken() + task.cost > @fallback_period {
     fails :no_fallback_room
   } else if every reading: Reading { task.safe_wait(reading) < task.cost } {
     fails :never_on_time

@@ -88,15 +88,40 @@ pub fn Timetable.rebook_first(edit self, latest: Int) -> Booking {
 // Books a task afresh, in place of a run that starts after `latest`, just as `rebook_first` would.
 pub fn Timetable.bring_forward(edit self, task: TaskId, latest: Int) -> Booking {
   proved require is_booked(@runs, task) and latest < @start_of(task)
+  spec before = old @runs[@place_of(task)]
+  spec others = runs_except(old @runs, task)
+
+  claim @now == old @now and @load == old @load and @runs.size == old @runs.size
+  claim @runs.has(Run { ..before, start: result.start })
+  claim every run in @runs { is_booked(old @runs, run.task) }
+  claim result.start <= max(latest, @now + @load - before.cost)
+  claim result.start == (old self).start_if_brought_forward(task, latest)
+  claim result.start <= before.start
+  claim none_is_later(old @runs, @runs)
+  claim result.pulled == count_moved(others, @runs)
+  claim if is_free(others, @now, latest, before.cost) {
+    result.start == latest and every other in others { @runs.has(other) }
+  }
+
+  claim is_fitted_in(Run { ..before, start: max(latest, result.start) }, others, @runs)
 
   run = @runs.remove(@place_of(task))
+  prove @runs == others
+
+  // Leaving every run where it was is one plan, so the new booking is no later than the old.
+  proof no_plan_does_better(others, @now, run, latest, others)
+
   @runs.insert(0, run)
+  prove @runs[1..] == others
   move_first(edit @runs, @now, latest)
 }
 
 // Drops a task's run and returns it. The others stay where they are.
 pub fn Timetable.cancel(edit self, task: TaskId) -> Run {
   proved require is_booked(@runs, task)
+  claim result.task == task and (old @runs).has(result)
+  claim @now == old @now and @load == old @load - result.cost
+  claim @runs == runs_except(old @runs, task)
 
   run = @runs.remove(@place_of(task))
   @load -= run.cost
@@ -254,6 +279,16 @@ pub spec fn Timetable.start_if_rebooked(self, latest: Int) -> Int {
 
 pub spec fn Timetable.start_if_added(self, cost: Span) -> Int {
   find_spot(@runs, @now, cost, @now).start
+}
+
+pub spec fn Timetable.start_if_brought_forward(self, task: TaskId, latest: Int) -> Int {
+  run = @runs.first_where(run => run.task == task) else return 0
+  find_spot(runs_except(@runs, task), @now, run.cost, latest).start
+}
+
+pub spec fn runs_except(runs: [Run], task: Int) -> [Run] {
+  at = runs.find_where(run => run.task == task) else return runs
+  runs.without(at)
 }
 
 pub spec fn work(runs: [Run]) -> Int { runs.sum(run => run.cost) }
