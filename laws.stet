@@ -95,6 +95,28 @@ fn no_plan_beats_add(kernel: Kernel, task: Task, first: Run, plan: [Run]) -> Pro
   )
 }
 
+// A paused task can always be resumed. Its run then ends within a fallback period, and no way of
+// making room for it would let it start sooner.
+fn no_plan_beats_resume(kernel: Kernel, first: Run, plan: [Run]) -> ProofOnly<Bool> {
+  proved require kernel.state_of(first.task) == :paused
+  proved require first.cost == kernel.members[first.task].task.cost
+  proved require is_plan(plan, kernel.bookings(), first, kernel.now())
+  claim succeeds and result
+
+  var after = copy kernel
+  after.resume(first.task)
+
+  proof timetable.no_plan_does_better(kernel.bookings(), kernel.now(), first, kernel.now(), plan)
+
+  proof_only(
+    any booked in after.bookings() {
+      booked.task == first.task
+        and booked.start <= first.start
+        and booked.end() <= kernel.now() + kernel.fallback_period
+    }
+  )
+}
+
 // Every call that can change a kernel. Add any new one here, so that the next laws cover it.
 type Call = add(Task) | complete(Run, Reading?) | idle_until(Int)
 
@@ -261,5 +283,39 @@ fn no_alarm_is_hidden(fallback_period: Span, calls: [Call], id: TaskId) -> Proof
   proof_only(
     report.task_alarms.size == kernel.bookings().size
       and if id < report.task_alarms.size { report.task_alarms[id] == returned }
+  )
+}
+
+// Pausing, resuming or removing a task neither saves a run nor loses one that was saved.
+fn stopping_keeps_the_runs_saved(kernel: Kernel, id: TaskId) -> Bool {
+  proved require not kernel.lacks(id)
+  claim succeeds and result
+
+  var paused = copy kernel, resumed = copy kernel, removed = copy kernel
+  paused.pause(id)
+  resumed.resume(id)
+  removed.remove(id)
+
+  saved = kernel.report().runs_saved()
+  paused.report().runs_saved() == saved
+    and resumed.report().runs_saved() == saved
+    and removed.report().runs_saved() == saved
+}
+
+// A sleep saves just the runs that the active tasks' fixed rates make in it.
+fn only_active_tasks_save_runs(kernel: Kernel, time: Int) -> ProofOnly<Bool> {
+  claim succeeds and result
+
+  var after = copy kernel
+  after.idle_until(time) catch _ { return proof_only(true) }
+
+  before = kernel.report()
+  later = after.report()
+  spec period = kernel.fallback_period
+  spec active = kernel.members.filter(member => member.phase.state() is :active)
+  proof_only(
+    later.runs_saved() - before.runs_saved()
+      == active.sum(member => member.fallback_runs(period, after.now()))
+        - active.sum(member => member.fallback_runs(period, kernel.now()))
   )
 }

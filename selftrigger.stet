@@ -12,6 +12,7 @@ part laws
 import ./task
 import ./timetable {
   Timetable, count_moved, is_booked, is_fitted_in, is_free, is_plan, last_tick, none_is_later,
+  runs_except,
 }
 
 pub type Span = task.Span
@@ -166,6 +167,11 @@ pub type Kernel {
 
 spec fn Kernel.state_of(self, id: TaskId) -> TaskState? { @members.get(id)?.phase.state() }
 
+// Whether this number was never issued, or has been removed.
+spec fn Kernel.lacks(self, id: TaskId) -> Bool {
+  @state_of(id) is none or @state_of(id) == :removed
+}
+
 spec fn Kernel.room_taken(self) -> Int { @bookings().sum(run => run.cost) + paused_work(@members) }
 
 spec fn paused_work(members: [Member]) -> Int {
@@ -185,11 +191,28 @@ spec fn keeps_tasks(before: [Member], after: [Member]) -> Bool {
   }
 }
 
+// Whether `after` is `before` with one task in this phase, and without its booking. The runs of its
+// fixed rate are kept, and nothing else has changed.
+spec fn is_stopped(before: Kernel, after: Kernel, id: TaskId, phase: Phase) -> Bool {
+  id < before.members.size
+    and after.members == before.members.with_item_at(id, Member { ..before.members[id], phase })
+    and after.bookings() == runs_except(before.bookings(), id)
+    and after.now() == before.now()
+    and after.fallback_period == before.fallback_period
+    and after.stopped_fallback_runs
+      == before.stopped_fallback_runs
+        + before.members[id].fallback_runs(before.fallback_period, before.now())
+    and after.runs == before.runs
+    and after.bookings_moved == before.bookings_moved
+    and after.alarms == before.alarms
+    and after.last_alarm == before.last_alarm
+}
+
 // Every task can always run once in each `fallback_period`, whatever the others ask for.
 pub fn Kernel.new(fallback_period: Span) -> Kernel {
   claim result.fallback_period == fallback_period
   claim result.now() == 0 and result.bookings().is_empty()
-  claim result.runs == 0 and result.bookings_moved == 0
+  claim result.runs == 0 and result.stopped_fallback_runs == 0 and result.bookings_moved == 0
   claim result.alarms == 0 and result.last_alarm is none
 
   Kernel { fallback_period, table: Timetable.new() }
@@ -233,6 +256,7 @@ pub fn Kernel.add(edit self, task: Task) -> TaskId fails Refusal {
 
   claim @bookings_moved == old @bookings_moved + count_moved(old @bookings(), @bookings())
   claim @runs == old @runs and @alarms == old @alarms and @last_alarm == old @last_alarm
+  claim @stopped_fallback_runs == old @stopped_fallback_runs
 
   if @table.load + @paused_load + task.cost > @fallback_period { fail :no_fallback_room }
   if not task.can_be_on_time() { fail :never_on_time }
@@ -347,6 +371,7 @@ pub fn Kernel.complete(edit self, run: Run, reading: Reading?) -> Alarm? fails R
   // The counts go up by just what happened.
   claim if succeeds {
     @runs == old @runs + 1
+      and @stopped_fallback_runs == old @stopped_fallback_runs
       and @alarms == old @alarms + Int(result is not none)
       and @last_alarm == if result is none { old @last_alarm } else { result }
   }
@@ -473,6 +498,11 @@ pub fn Kernel.change(edit self, id: TaskId, limits: Limits, drift: Drift) -> Ala
 // Drops a task's booking, and ends the promise that was made for it. It keeps its room in the
 // fallback period, so it can always be resumed. If it's already paused, nothing changes.
 pub fn Kernel.pause(edit self, id: TaskId) fails Refusal {
+  claim if (old self).lacks(id) { fails :no_such_task } else { succeeds }
+  claim if fails or (old self).state_of(id) == :paused { identical(self, old self) }
+  claim if succeeds { is_stopped(old self, self, id, :paused) }
+  claim @room_taken() == (old self).room_taken()
+
   if not @has_task(id) { fail :no_such_task }
 
   edit member = @members[id]
@@ -485,6 +515,34 @@ pub fn Kernel.pause(edit self, id: TaskId) fails Refusal {
 
 // Books a paused task as soon as there's room, like a new one. If it's active, nothing changes.
 pub fn Kernel.resume(edit self, id: TaskId) fails Refusal {
+  spec was_paused = (old self).state_of(id) == :paused
+
+  claim if (old self).lacks(id) { fails :no_such_task } else { succeeds }
+  claim if not was_paused { identical(self, old self) }
+  claim if was_paused {
+    @members == (old @members).with_item_at(id, Member { ..(old @members)[id], phase: :starting })
+  }
+
+  claim @now() == old @now() and @fallback_period == old @fallback_period
+  claim @room_taken() == (old self).room_taken()
+  claim none_is_later(old @bookings(), @bookings())
+
+  // These say just what `add` does of a new task's first run.
+  claim if was_paused {
+    every booked in @bookings() {
+      if booked.task == id { is_fitted_in(booked, old @bookings(), @bookings()) }
+    }
+  }
+
+  claim if was_paused {
+    spec cost = @members[id].task.cost
+    @bookings().has(Run { task: id, start: (old @table).start_if_added(cost), cost })
+  }
+
+  claim @bookings_moved == old @bookings_moved + count_moved(old @bookings(), @bookings())
+  claim @runs == old @runs and @alarms == old @alarms and @last_alarm == old @last_alarm
+  claim @stopped_fallback_runs == old @stopped_fallback_runs
+
   if not @has_task(id) { fail :no_such_task }
 
   edit member = @members[id]
@@ -499,6 +557,13 @@ pub fn Kernel.resume(edit self, id: TaskId) fails Refusal {
 // Pauses a task for good, and frees its room. Its number is never given again, and its alarms stay
 // in the report.
 pub fn Kernel.remove(edit self, id: TaskId) fails Refusal {
+  claim if (old self).lacks(id) { fails :no_such_task } else { succeeds }
+  claim if fails { identical(self, old self) }
+  claim if succeeds {
+    is_stopped(old self, self, id, :removed)
+      and @room_taken() == (old self).room_taken() - @members[id].task.cost
+  }
+
   @pause(id)
   @paused_load -= @members[id].task.cost
   @members[id].phase = :removed
