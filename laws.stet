@@ -95,6 +95,35 @@ fn no_plan_beats_add(kernel: Kernel, task: Task, first: Run, plan: [Run]) -> Pro
   )
 }
 
+// When a change judges a run again, no plan that books its task at `new` does better either.
+fn no_plan_beats_change(
+  kernel: Kernel,
+  limits: Limits,
+  drift: Drift,
+  new: Run,
+  plan: [Run],
+) -> ProofOnly<Bool> {
+  proved require kernel.state_of(new.task) == :active
+  proved require new.cost == kernel.members[new.task].task.cost
+  proved require is_plan(plan, runs_except(kernel.bookings(), new.task), new, kernel.now())
+  claim result
+
+  var after = copy kernel
+  alarm = after.change(new.task, limits, drift) catch _ { return proof_only(true) }
+  :running(history) = after.members[new.task].phase else return proof_only(true)
+
+  spec latest = after.start_asked_again(new.task, history)
+  spec others = runs_except(kernel.bookings(), new.task)
+  proof timetable.no_plan_does_better(others, kernel.now(), new, latest, plan)
+
+  proof_only(
+    (if history.last_result is not none and new.start <= latest { alarm is none })
+      and every booked in after.bookings() {
+        if booked.task == new.task { booked.start <= max(latest, new.start) }
+      }
+  )
+}
+
 // A paused task can always be resumed. Its run then ends within a fallback period, and no way of
 // making room for it would let it start sooner.
 fn no_plan_beats_resume(kernel: Kernel, first: Run, plan: [Run]) -> ProofOnly<Bool> {

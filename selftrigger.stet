@@ -144,6 +144,8 @@ pub type Kernel {
     if member.phase is :running(history) { history.last_start + member.task.cost <= @table.now }
   }
 
+  claim every member in @members { not member.task.drift.is_faster_than(member.fastest_drift) }
+
   claim @alarms == @members.sum(member => member.alarms.count)
 
   // This is the room that's kept for the fallback rate.
@@ -234,6 +236,7 @@ pub fn Kernel.add(edit self, task: Task) -> TaskId fails Refusal {
   claim @now() == old @now() and @fallback_period == old @fallback_period
   claim if succeeds {
     @members[result].task == task
+      and @members[result].fastest_drift == task.drift
       and @members[result].phase is :starting
       and @members[result].last_reading is none
       and @members[result].alarms == TaskAlarms { count: 0, last: none }
@@ -308,14 +311,19 @@ pub fn Kernel.complete(edit self, run: Run, reading: Reading?) -> Alarm? fails R
 
   claim every id, member in @members { member.task == (old @members)[id].task }
 
-  // A reading stands until the same task gets another.
+  // A reading stands until the same task gets another, and so does the fastest bound since then.
   claim if succeeds {
-    @members[run.task].last_reading == (reading else (old @members)[run.task].last_reading)
+    spec was = (old @members)[run.task]
+    @members[run.task].last_reading == (reading else was.last_reading)
+      and @members[run.task].fastest_drift
+        == if reading is none { was.fastest_drift } else { was.task.drift }
   }
 
-  // The fixed rate starts with the first run, wherever that was first booked.
+  // The run is kept for `change`. If it's the first, the fixed rate starts with it.
   claim if succeeds {
     @members[run.task].phase is :running(history)
+      and history.last_start == run.start
+      and history.last_result == reading
       and if (old @members)[run.task].phase is :starting { history.first_end == run.end() }
   }
 
@@ -354,7 +362,9 @@ pub fn Kernel.complete(edit self, run: Run, reading: Reading?) -> Alarm? fails R
 
   // An alarm says whose it is, when it was raised, and just what went wrong.
   claim if succeeds and result is some(alarm) {
-    alarm.task == run.task and alarm.at == run.end() and @is_true_cause(alarm.cause, run, reading)
+    alarm.task == run.task
+      and alarm.at == run.end()
+      and @is_true_cause(alarm, reading, @latest_start(run, reading))
   }
 
   // A task that can wait for a whole fallback period is never let down.
@@ -449,14 +459,14 @@ spec fn Kernel.latest_start(self, run: Run, reading: Reading?) -> Int {
   }
 }
 
-// Whether `cause` is what went wrong, now that `run` has been completed with this reading.
-spec fn Kernel.is_true_cause(self, cause: Cause, run: Run, reading: Reading?) -> Bool {
-  value = reading else return cause is :no_reading
-  limits = @members[run.task].task.limits
-  if value < limits.low or value > limits.high { return cause is :outside_limits }
+// Whether the alarm says what went wrong, for a run that got this reading and asked for `latest`.
+spec fn Kernel.is_true_cause(self, alarm: Alarm, reading: Reading?, latest: Int) -> Bool {
+  value = reading else return alarm.cause is :no_reading
+  limits = @members[alarm.task].task.limits
+  if value < limits.low or value > limits.high { return alarm.cause is :outside_limits }
 
-  cause is :late(ticks) and ticks > 0 and every booked in @bookings() {
-    if booked.task == run.task { booked.start == @latest_start(run, reading) + ticks }
+  alarm.cause is :late(ticks) and ticks > 0 and every booked in @bookings() {
+    if booked.task == alarm.task { booked.start == latest + ticks }
   }
 }
 
@@ -473,6 +483,89 @@ fn alarm_cause(limits: Limits, reading: Reading?, ticks_late: Int) -> Cause? {
 // raise with that booking. A task that's paused, or hasn't run since it was added or resumed, just
 // takes the settings.
 pub fn Kernel.change(edit self, id: TaskId, limits: Limits, drift: Drift) -> Alarm? fails Refusal {
+  claim if (old self).lacks(id) {
+    fails :no_such_task
+  } else if every reading: Reading {
+    spec cost = (old @members)[id].task.cost
+    Task { limits, drift, cost }.safe_wait(reading) < cost
+  } {
+    fails :never_on_time
+  } else {
+    succeeds
+  }
+
+  claim if fails { identical(self, old self) }
+  claim @now() == old @now() and @fallback_period == old @fallback_period
+  claim @room_taken() == (old self).room_taken()
+  claim none_is_later(old @bookings(), @bookings())
+
+  // The task gets its settings and any alarm, and nothing else about any task changes.
+  claim if succeeds {
+    spec was = (old @members)[id]
+    spec member = @members[id]
+    member.task == Task { ..was.task, limits, drift }
+      and member.fastest_drift
+        == (if drift.is_faster_than(was.fastest_drift) { drift } else { was.fastest_drift })
+      and member.phase == was.phase
+      and member.last_reading == was.last_reading
+      and member.alarms.count == was.alarms.count + Int(result is not none)
+      and member.alarms.last == (result else was.alarms.last)
+      and @members == (old @members).with_item_at(id, member)
+  }
+
+  claim if succeeds {
+    @runs == old @runs
+      and @stopped_fallback_runs == old @stopped_fallback_runs
+      and @alarms == old @alarms + Int(result is not none)
+      and @last_alarm == (result else old @last_alarm)
+  }
+
+  // With no run to judge, that's all.
+  claim if succeeds and @members[id].phase is not :running(_) {
+    result is none and @bookings() == old @bookings() and @bookings_moved == old @bookings_moved
+  }
+
+  // If the task is already booked by the start that it now asks for, nothing moves.
+  claim if succeeds and @members[id].phase is :running(history) {
+    if (old @table).start_of(id) <= @start_asked_again(id, history) {
+      @bookings() == old @bookings() and @bookings_moved == old @bookings_moved
+    }
+  }
+
+  // Otherwise it's booked, and its moves are counted, by the same rules as in `complete`.
+  claim if succeeds and @members[id].phase is :running(history) {
+    spec latest = @start_asked_again(id, history)
+    spec others = runs_except(old @bookings(), id)
+    every booked in @bookings() {
+      if booked.task == id and (old @table).start_of(id) > latest {
+        booked.start == (old @table).start_if_brought_forward(id, latest)
+          and is_fitted_in(Run { ..booked, start: max(latest, booked.start) }, others, @bookings())
+          and @bookings_moved
+            == old @bookings_moved + count_moved(others, @bookings()) + Int(booked.start < latest)
+          and if is_free(others, @now(), latest, booked.cost) {
+            booked.start == latest and every other in others { @bookings().has(other) }
+          }
+      }
+    }
+  }
+
+  // There's an alarm unless the run is in time, and even then it ends within a fallback period.
+  claim if succeeds and @members[id].phase is :running(history) {
+    spec latest = @start_asked_again(id, history)
+    every booked in @bookings() {
+      if booked.task == id {
+        (result is none) == (history.last_result is not none and booked.start <= latest)
+          and (result is none or booked.end() <= @now() + @fallback_period)
+      }
+    }
+  }
+
+  claim if succeeds and result is some(alarm) and @members[id].phase is :running(history) {
+    alarm.task == id
+      and alarm.at == @now()
+      and @is_true_cause(alarm, history.last_result, @start_asked_again(id, history))
+  }
+
   if not @has_task(id) { fail :no_such_task }
 
   edit member = @members[id]
@@ -493,6 +586,15 @@ pub fn Kernel.change(edit self, id: TaskId, limits: Limits, drift: Drift) -> Ala
 
   cause = try alarm_cause(limits, last_result, start - latest)
   @raise(id, cause)
+}
+
+// The start that a task's last run asks for, with the settings that are now in force.
+spec fn Kernel.start_asked_again(self, id: TaskId, history: History) -> Int {
+  history.last_start + match (history.last_result, @members[id].last_reading) {
+    (some(value), _) => @wait_in_force(id, value)
+    (none, some(last)) => min(@wait_in_force(id, last), @fallback_period)
+    (none, none) => @fallback_period
+  }
 }
 
 // Drops a task's booking, and ends the promise that was made for it. It keeps its room in the
