@@ -147,24 +147,66 @@ fn no_plan_beats_resume(kernel: Kernel, first: Run, plan: [Run]) -> ProofOnly<Bo
 }
 
 // Every call that can change a kernel. Add any new one here, so that the next laws cover it.
-type Call = add(Task) | complete(Run, Reading?) | idle_until(Int)
+type Call =
+  | add(Task)
+  | complete(Run, Reading?)
+  | idle_until(Int)
+  | change(TaskId, Limits, Drift)
+  | pause(TaskId)
+  | resume(TaskId)
+  | remove(TaskId)
+
+fn Kernel.make(edit self, call: Call) -> Alarm? {
+  match call {
+    :add(task) => _ = @add(task)
+    :complete(run, reading) => return @complete(run, reading)
+    :idle_until(time) => @idle_until(time)
+    :change(id, limits, drift) => return @change(id, limits, drift)
+    :pause(id) => @pause(id)
+    :resume(id) => @resume(id)
+    :remove(id) => @remove(id)
+  }
+
+  none
+}
+
+// Whether the call completes a run of this task, or changes, pauses or removes it.
+fn Call.ends_promise_to(self, id: TaskId) -> Bool {
+  match self {
+    :complete(run, _) => run.task == id
+    :change(other, _, _) | :pause(other) | :remove(other) => other == id
+    :add(_) | :idle_until(_) | :resume(_) => false
+  }
+}
+
+fn Call.gives_reading_to(self, id: TaskId) -> Bool {
+  self is :complete(run, some(_)) and run.task == id
+}
 
 // Whatever a caller asks of a kernel, it's done or refused, and the controller keeps running.
 fn no_call_panics(take kernel: Kernel, call: Call) -> Report {
   claim never panics except [count_overflowed]
 
-  match call {
-    :add(task) => _ = kernel.add(task)
-    :complete(run, reading) => _ = kernel.complete(run, reading)
-    :idle_until(time) => kernel.idle_until(time)
-  }
-
+  _ = kernel.make(call)
   kernel.report()
 }
 
-// A task takes a reading and gets no alarm. Any calls may follow, even ones that are refused, up to
-// and including the one that completes the task's next run. If the value could have drifted to
-// `value` by a `time` that the clock has then reached, that's within the task's limits.
+// Makes any calls, even ones that are refused, up to and including the one that ends a promise.
+fn Kernel.make_while_promised(edit self, promised: Run, calls: [Call]) {
+  proved require any booked in @bookings() { timetable.is_no_later(booked, promised) }
+  claim @now() <= promised.end()
+
+  for call in calls {
+    invariant any booked in @bookings() { timetable.is_no_later(booked, promised) }
+
+    _ = @make(call) catch _ { continue }
+    if call.ends_promise_to(promised.task) { break }
+  }
+}
+
+// A task takes a reading and gets no alarm. Any calls may follow, until the task's next run has
+// been completed, or it's changed, paused or removed. If the value could have drifted to `value` by
+// a `time` that the clock has then reached, that's within the task's limits.
 fn a_promise_is_kept(
   kernel: Kernel,
   run: Run,
@@ -179,22 +221,9 @@ fn a_promise_is_kept(
   var after = copy kernel
   if after.complete(run, reading) is not none { return proof_only(true) }
 
-  spec watched = kernel.members[run.task].task
-  spec promised = Run { ..run, start: kernel.latest_start(run, reading) }
-  for call in calls {
-    invariant any booked in after.bookings() { timetable.is_no_later(booked, promised) }
+  watched = kernel.members[run.task].task
+  after.make_while_promised(Run { ..run, start: run.start + watched.safe_wait(reading) }, calls)
 
-    match call {
-      :add(other) => _ = after.add(other) catch _ { continue }
-      :idle_until(until) => after.idle_until(until) catch _ { continue }
-      :complete(other, its_reading) => {
-        _ = after.complete(other, its_reading) catch _ { continue }
-        if other.task == run.task { break }
-      }
-    }
-  }
-
-  prove after.now() <= promised.end()
   spec could_reach =
     run.start <= time <= after.now() and watched.drift.allows(reading, value, time - run.start)
   prove if could_reach { watched.limits.low <= value <= watched.limits.high } by {
@@ -202,6 +231,69 @@ fn a_promise_is_kept(
   }
 
   proof_only(if could_reach { watched.limits.low <= value <= watched.limits.high })
+}
+
+// A task takes a reading, and any `earlier` calls follow that give it no other. A change then
+// judges a run and raises no alarm, and any `later` calls follow, as above. Take any `bound` that
+// the task has had since that reading, even the fastest. If it could have taken the value to
+// `value` by a `time` that the clock has reached, that's within the new limits.
+fn a_changed_promise_is_kept(
+  kernel: Kernel,
+  run: Run,
+  reading: Reading,
+  earlier: [Call],
+  limits: Limits,
+  drift: Drift,
+  later: [Call],
+  bound: Drift,
+  time: Tick,
+  value: Int,
+) -> ProofOnly<Bool> {
+  proved require kernel.next() == run and run.end() <= last_tick
+  claim succeeds and result
+
+  var after = copy kernel, has_had_bound = bound == kernel.members[run.task].task.drift
+  _ = after.complete(run, reading)
+  for call in earlier {
+    invariant run.task < after.members.size and after.members[run.task].task.cost == run.cost
+    invariant if has_had_bound {
+      not bound.is_faster_than(after.members[run.task].fastest_drift)
+    }
+
+    invariant if after.members[run.task].phase is :running(history) {
+      history.last_result is none
+        or (history.last_result == reading and history.last_start == run.start)
+    }
+
+    if call.gives_reading_to(run.task) { continue }
+    _ = after.make(call) catch _ { continue }
+    if call is :change(id, _, given) and id == run.task and given == bound { has_had_bound = true }
+  }
+
+  alarm = after.change(run.task, limits, drift) catch _ { return proof_only(true) }
+  is_judged = after.members[run.task].phase is :running(_)
+  if not is_judged or alarm is not none { return proof_only(true) }
+
+  watched = after.members[run.task].settings_in_force()
+  after.make_while_promised(Run { ..run, start: run.start + watched.safe_wait(reading) }, later)
+
+  spec could_reach = (has_had_bound or bound == drift)
+    and run.start <= time <= after.now()
+    and bound.allows(reading, value, time - run.start)
+  prove if could_reach { limits.low <= value <= limits.high } by {
+    task.the_fastest_bound_covers_the_rest(
+      watched.drift,
+      bound,
+      reading,
+      reading,
+      value,
+      0,
+      time - run.start,
+    )
+    task.the_wait_is_safe(watched, reading, value, time - run.start)
+  }
+
+  proof_only(if could_reach { limits.low <= value <= limits.high })
 }
 
 // A task takes a reading, and then its sensor fails. Any calls may follow that give it no other
@@ -223,13 +315,8 @@ fn a_failed_sensor_never_lengthens_the_wait(
   for call in calls {
     invariant run.task < after.members.size and after.members[run.task].last_reading == reading
 
-    match call {
-      :add(other) => _ = after.add(other) catch _ { continue }
-      :idle_until(until) => after.idle_until(until) catch _ { continue }
-      :complete(other, its_reading) => if other.task != run.task or its_reading is none {
-        _ = after.complete(other, its_reading) catch _ { continue }
-      }
-    }
+    if call.gives_reading_to(run.task) { continue }
+    _ = after.make(call) catch _ { continue }
   }
 
   if after.next() != missed { return proof_only(true) }
@@ -240,6 +327,8 @@ fn a_failed_sensor_never_lengthens_the_wait(
 
   spec sooner = after.latest_start(missed, none)
   spec later = after.latest_start(missed, reading)
+  spec member = after.members[run.task]
+  proof task.faster_never_waits_longer(member.task, member.fastest_drift, reading)
   proof timetable.sooner_is_never_booked_later(after.table, sooner, later)
 
   proof_only(
@@ -287,30 +376,27 @@ fn a_refused_task_is_never_safe(kernel: Kernel, task: Task, reading: Reading) ->
 }
 
 // Whatever calls a new kernel gets, its report has for each task just the alarms that `complete`
-// returned for that task's runs.
+// and `change` returned for it.
 fn no_alarm_is_hidden(fallback_period: Span, calls: [Call], id: TaskId) -> ProofOnly<Bool> {
   claim succeeds and result
 
   var kernel = Kernel.new(fallback_period), returned = TaskAlarms { count: 0, last: none }
+  var added = 0
   for call in calls {
+    invariant added == kernel.members.size
     invariant returned
       == if id < kernel.members.size { kernel.members[id].alarms } else { TaskAlarms {} }
 
-    match call {
-      :add(task) => _ = kernel.add(task) catch _ { continue }
-      :idle_until(until) => kernel.idle_until(until) catch _ { continue }
-      :complete(run, reading) => {
-        alarm = kernel.complete(run, reading) catch _ { continue }
-        if run.task == id and alarm is not none {
-          returned = TaskAlarms { count: returned.count + 1, last: alarm }
-        }
-      }
+    alarm = kernel.make(call) catch _ { continue }
+    if call is :add(_) { added += 1 }
+    if alarm?.task == id {
+      returned = TaskAlarms { count: returned.count + 1, last: alarm }
     }
   }
 
   report = kernel.report()
   proof_only(
-    report.task_alarms.size == kernel.bookings().size
+    report.task_alarms.size == added
       and if id < report.task_alarms.size { report.task_alarms[id] == returned }
   )
 }

@@ -60,6 +60,38 @@ pub proof fn nearer_never_waits_longer(task: Task, near: Reading, far: Reading) 
   claim task.safe_wait(near) <= task.safe_wait(far)
 }
 
+pub proof fn faster_never_waits_longer(task: Task, faster: Drift, reading: Reading) {
+  require not task.drift.is_faster_than(faster)
+
+  claim Task { ..task, drift: faster }.safe_wait(reading) <= task.safe_wait(reading)
+
+  margin = task.limits.margin(reading)
+  if margin > 0 {
+    ticks = margin * faster.per / faster.amount
+    prove ticks * faster.amount <= margin * faster.per
+    prove ticks * (task.drift.amount * faster.per) <= ticks * (faster.amount * task.drift.per)
+    prove ticks * faster.amount * task.drift.per <= margin * faster.per * task.drift.per
+    prove ticks * task.drift.amount <= margin * task.drift.per
+  }
+}
+
+// A value that keeps to one bound for a while, and then to one that's no faster, has kept to the
+// first all along. So a value whose bound changes any number of times keeps to the fastest of them.
+pub proof fn the_fastest_bound_covers_the_rest(
+  fastest: Drift,
+  other: Drift,
+  reading: Int,
+  between: Int,
+  value: Int,
+  ticks: Int,
+  more_ticks: Int,
+) {
+  require not other.is_faster_than(fastest) and more_ticks >= 0
+  require fastest.allows(reading, between, ticks) and other.allows(between, value, more_ticks)
+
+  claim fastest.allows(reading, value, ticks + more_ticks)
+}
+
 // Until the end of a run that starts after the safe wait, no drift can take the value past a limit.
 pub proof fn the_wait_is_safe(task: Task, reading: Reading, value: Int, ticks: Int) {
   require task.safe_wait(reading) >= 0
