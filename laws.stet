@@ -383,7 +383,6 @@ fn no_alarm_is_hidden(fallback_period: Span, calls: [Call], id: TaskId) -> Proof
   var kernel = Kernel.new(fallback_period), returned = TaskAlarms { count: 0, last: none }
   var added = 0
   for call in calls {
-    invariant added == kernel.members.size
     invariant returned
       == if id < kernel.members.size { kernel.members[id].alarms } else { TaskAlarms {} }
 

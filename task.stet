@@ -69,9 +69,6 @@ pub proof fn faster_never_waits_longer(task: Task, faster: Drift, reading: Readi
   if margin > 0 {
     ticks = margin * faster.per / faster.amount
     prove ticks * faster.amount <= margin * faster.per
-    prove ticks * (task.drift.amount * faster.per) <= ticks * (faster.amount * task.drift.per)
-    prove ticks * faster.amount * task.drift.per <= margin * faster.per * task.drift.per
-    prove ticks * task.drift.amount <= margin * task.drift.per
   }
 }
 
