@@ -590,3 +590,14 @@ test "a refused change doesn't leave its drift bound in force" {
   expect kernel.set_drift(0, Drift { amount: 3, per: 1 }) fails :never_on_time
   expect kernel.set_limits(0, 0, 100) is none and kernel.layout() == "0@40"
 }
+
+test "a booking that was pulled for a task is still due at its new time when that task changes" {
+  var kernel = kernel_with(200, [100, 10])
+  expect kernel.step(300) is none and kernel.layout() == "1@100 0@200"
+  expect kernel.step(200) is none and kernel.layout() == "0@190 1@290"
+  kernel.idle_until(185)
+
+  // Task 1 asks for tick 185, which would be free if task 0 could go back to tick 200.
+  expect kernel.set_limits(1, 105, 10_000) == Alarm { task: 1, at: 185, cause: :late(100) }
+  expect kernel.layout() == "0@185 1@285"
+}
