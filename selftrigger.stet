@@ -16,6 +16,7 @@ import ./timetable {
 }
 
 pub type Span = task.Span
+pub type Rest = task.Rest
 pub type Reading = task.Reading
 pub type Limits = task.Limits
 pub type Drift = task.Drift
@@ -67,6 +68,13 @@ Refusal is Shown {
   }
 }
 
+// This isn't a case of Refusal, so a caller who gives no rest needn't handle it.
+pub data RestTooLong {}
+
+RestTooLong is Shown {
+  fn text(self) -> Text { "the rest is too long for the fallback period" }
+}
+
 pub type Count = Int where it >= 0
 
 // How many alarms one task has raised, and the last of them. A good run clears neither.
@@ -114,6 +122,7 @@ data History { first_end: Tick, last_start: Tick, last_result: Reading? }
 type Member {
   task: Task,
   fastest_drift: Drift,
+  rest: Rest = 0,
   phase: Phase = :starting,
   last_reading: Reading? = none,
   alarms: TaskAlarms = TaskAlarms {},
@@ -151,10 +160,11 @@ pub type Kernel {
   // This is the room that's kept for the fallback rate.
   claim @paused_load == paused_work(@members)
   claim @table.load + @paused_load <= @fallback_period
+  claim every member in @members { member.task.cost + member.rest <= @fallback_period }
 
-  // No call, even one that's written later, can turn the clock back, change a task's cost or bring
-  // back one that was removed. Nor can it delay or drop a booking, unless it counts that run as
-  // done or its task is no longer active.
+  // No call, even one that's written later, can turn the clock back, change a task's cost or rest,
+  // or bring back one that was removed. Nor can it delay or drop a booking, unless it counts that
+  // run as done or its task is no longer active.
   claim every pub method {
     spec done = @runs - old @runs
     @now() >= old @now()
@@ -185,6 +195,7 @@ spec fn paused_work(members: [Member]) -> Int {
 spec fn keeps_tasks(before: [Member], after: [Member]) -> Bool {
   before.size <= after.size and every id, member in before {
     after[id].task.cost == member.task.cost
+      and after[id].rest == member.rest
       and (if member.phase is :removed { after[id] == member })
       and if member.phase is :running(history) {
         after[id].phase.state() is not :active
@@ -237,6 +248,7 @@ pub fn Kernel.add(edit self, task: Task) -> TaskId fails Refusal {
   claim if succeeds {
     @members[result].task == task
       and @members[result].fastest_drift == task.drift
+      and @members[result].rest == 0
       and @members[result].phase is :starting
       and @members[result].last_reading is none
       and @members[result].alarms == TaskAlarms { count: 0, last: none }
@@ -261,7 +273,7 @@ pub fn Kernel.add(edit self, task: Task) -> TaskId fails Refusal {
   claim @runs == old @runs and @alarms == old @alarms and @last_alarm == old @last_alarm
   claim @stopped_fallback_runs == old @stopped_fallback_runs
 
-  if @table.load + @paused_load + task.cost > @fallback_period { fail :no_fallback_room }
+  if not @has_room_for(task) { fail :no_fallback_room }
   if not task.can_be_on_time() { fail :never_on_time }
 
   id = TaskId.of(@members.size) else fail :out_of_numbers
@@ -269,6 +281,37 @@ pub fn Kernel.add(edit self, task: Task) -> TaskId fails Refusal {
   @members.push(Member { task, fastest_drift: task.drift })
   add_to_count(edit @bookings_moved, booking.pulled)
   id
+}
+
+// Adds a task that asks to be left alone for `rest` ticks after each run. Other tasks can run in
+// that time, so it takes no room. If a rest outlasts a safe wait, the next run is late.
+pub fn Kernel.add_with_rest(edit self, task: Task, rest: Rest) -> TaskId
+    fails Refusal | RestTooLong {
+  claim if (old self).room_taken() + task.cost > @fallback_period {
+    fails :no_fallback_room
+  } else if task.cost + rest > @fallback_period {
+    fails RestTooLong
+  } else if every reading: Reading { task.safe_wait(reading) < task.cost + rest } {
+    fails :never_on_time
+  } else if old @members.size > TaskId.max_value() {
+    fails :out_of_numbers
+  } else {
+    succeeds
+  }
+
+  claim if fails { identical(self, old self) }
+
+  if not @has_room_for(task) { fail :no_fallback_room }
+  if task.cost + rest > @fallback_period { fail RestTooLong {} }
+  if not task.can_be_on_time(rest) { fail :never_on_time }
+
+  id = @add(task)
+  @members[id].rest = rest
+  id
+}
+
+fn Kernel.has_room_for(self, task: Task) -> Bool {
+  @table.load + @paused_load + task.cost <= @fallback_period
 }
 
 // The end of the last run, or the time given to `idle_until` if that's later.
@@ -286,7 +329,8 @@ pub fn Kernel.next(self) -> Run? {
 
 // Records that the next run was done, and books its task again. The reading is the one taken at
 // the run's start. If the sensor gave none, the task asks for the safe wait of its most recent
-// reading, or for the fallback period if that's shorter or it has never had one.
+// reading, or for the fallback period if that's shorter or it has never had one. Either way, it
+// asks for the end of its rest if that's later.
 //
 // It returns an alarm unless the new run is sure to end before the value can pass a limit. The task
 // is booked either way.
@@ -346,14 +390,14 @@ pub fn Kernel.complete(edit self, run: Run, reading: Reading?) -> Alarm? fails R
   // No run is pulled further than it has to be, whether it's the new one or an old one.
   claim if succeeds {
     every booked in @bookings() {
-      spec asked = Run { ..run, start: max(@latest_start(run, reading), booked.start) }
+      spec asked = Run { ..run, start: max(@start_asked(run, reading), booked.start) }
       if booked.task == run.task { is_fitted_in(asked, (old @bookings())[1..], @bookings()) }
     }
   }
 
   // Without a collision, the task gets just the start that it asked for, and nothing else moves.
   claim if succeeds {
-    spec start = @latest_start(run, reading)
+    spec start = @start_asked(run, reading)
     spec others = (old @bookings())[1..]
     if is_free(others, run.end(), start, run.cost) {
       @bookings().has(Run { ..run, start }) and every other in others { @bookings().has(other) }
@@ -374,8 +418,8 @@ pub fn Kernel.complete(edit self, run: Run, reading: Reading?) -> Alarm? fails R
 
   // laws.stet uses this to compare the booking with others that could have been made.
   claim if succeeds {
-    spec latest = @latest_start(run, reading)
-    @bookings().has(Run { ..run, start: (old @table).start_if_rebooked(latest) })
+    spec asked = @start_asked(run, reading)
+    @bookings().has(Run { ..run, start: (old @table).start_if_rebooked(asked) })
   }
 
   // The counts go up by just what happened.
@@ -396,7 +440,7 @@ pub fn Kernel.complete(edit self, run: Run, reading: Reading?) -> Alarm? fails R
   claim if succeeds {
     every booked in @bookings() {
       spec old_moved = count_moved((old @bookings())[1..], @bookings())
-      spec new_moved = Int(booked.start < @latest_start(run, reading))
+      spec new_moved = Int(booked.start < @start_asked(run, reading))
       if booked.task == run.task {
         @bookings_moved == old @bookings_moved + old_moved + new_moved
       }
@@ -409,11 +453,13 @@ pub fn Kernel.complete(edit self, run: Run, reading: Reading?) -> Alarm? fails R
   edit member = @members[run.task]
   member.record(run, reading)
   latest = run.start + member.wait_after(reading, @fallback_period)
+  asked = max(latest, member.end_of_rest(run.start))
 
-  booking = @table.rebook_first(latest)
+  booking = @table.rebook_first(asked)
   add_to_count(edit @runs, 1)
-  add_to_count(edit @bookings_moved, booking.moves(latest))
+  add_to_count(edit @bookings_moved, booking.moves(asked))
 
+  // The value drifts during a rest too, so a run can be late even at the start that it asked for.
   cause = try alarm_cause(member.task.limits, reading, booking.start - latest)
   @raise(run.task, cause)
 }
@@ -450,7 +496,18 @@ fn Member.wait_after(self, reading: Reading?, fallback_period: Span) -> Int {
   min(@settings_in_force().safe_wait(last), fallback_period)
 }
 
+fn Member.end_of_rest(self, run_start: Tick) -> Int {
+  require run_start <= last_tick
+
+  run_start + @task.cost + @rest
+}
+
 // The start that a task asks for, when `run` takes this reading.
+spec fn Kernel.start_asked(self, run: Run, reading: Reading?) -> Int {
+  max(@latest_start(run, reading), run.start + run.cost + @members[run.task].rest)
+}
+
+// The start that it would ask for with no rest. After a reading, that's the latest safe one.
 spec fn Kernel.latest_start(self, run: Run, reading: Reading?) -> Int {
   run.start + match (reading, @members[run.task].last_reading) {
     (some(value), _) => @safe_wait(run.task, value)
@@ -459,7 +516,7 @@ spec fn Kernel.latest_start(self, run: Run, reading: Reading?) -> Int {
   }
 }
 
-// Whether the alarm says what went wrong, for a run that got this reading and asked for `latest`.
+// Whether the alarm says what went wrong, for a run that got this reading and was due by `latest`.
 spec fn Kernel.is_true_cause(self, alarm: Alarm, reading: Reading?, latest: Int) -> Bool {
   value = reading else return alarm.cause is :no_reading
   limits = @members[alarm.task].task.limits

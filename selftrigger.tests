@@ -601,3 +601,112 @@ test "a booking that was pulled for a task is still due at its new time when tha
   expect kernel.set_limits(1, 105, 10_000) == Alarm { task: 1, at: 185, cause: :late(100) }
   expect kernel.layout() == "0@185 1@285"
 }
+
+const level = Task {
+  limits: Limits { low: -5000, high: 5000 },
+  drift: Drift { amount: 100, per: 1000 },
+  cost: 200,
+}
+
+fn level_kernel() -> Kernel {
+  var kernel = Kernel.new(5000)
+  _ = kernel.add_with_rest(level, 1800)
+  kernel
+}
+
+test "a task that's outside its limits rests between its runs, and still raises each alarm" {
+  var kernel = level_kernel()
+  expect kernel.step(-5001) == Alarm { task: 0, at: 200, cause: :outside_limits }
+  expect kernel.layout() == "0@2000"
+  expect kernel.step(-5001) == Alarm { task: 0, at: 2200, cause: :outside_limits }
+  expect kernel.layout() == "0@4000"
+  expect kernel.step(0) is none and kernel.layout() == "0@53800"
+  expect kernel.report().bookings_moved == 0
+}
+
+test "a rest saves nine runs in ten, in an hour outside the limits" {
+  var resting = level_kernel(), busy = Kernel.new(5000)
+  _ = busy.add(level)
+  while resting.next() is some(run) and run.start < 3_600_000 { _ = resting.step(-5001) }
+  while busy.next() is some(run) and run.start < 3_600_000 { _ = busy.step(-5001) }
+  expect resting.report().runs == 1800 and resting.report().alarms == 1800
+  expect busy.report().runs == 18_000 and busy.report().alarms == 18_000
+}
+
+test "a task rests after a run with no reading too" {
+  var kernel = level_kernel(), unread = level_kernel()
+  _ = kernel.step(5001)
+  expect kernel.step(none) == Alarm { task: 0, at: 2200, cause: :no_reading }
+  expect kernel.layout() == "0@4000"
+  expect unread.step(none) is not none and unread.layout() == "0@5000"
+}
+
+test "a rest that outlasts the safe wait is late by the difference" {
+  var kernel = level_kernel()
+  expect kernel.step(4780) is none and kernel.layout() == "0@2000"
+  expect kernel.step(4781) == Alarm { task: 0, at: 2200, cause: :late(10) }
+  expect kernel.layout() == "0@4000"
+  expect kernel.step(5000) == Alarm { task: 0, at: 4200, cause: :late(2200) }
+  expect kernel.layout() == "0@6000" and kernel.report().bookings_moved == 0
+}
+
+test "a resumed task's first run doesn't wait for its rest" {
+  var kernel = level_kernel()
+  _ = kernel.step(-5001)
+  kernel.pause(0)
+  kernel.resume(0)
+  expect kernel.layout() == "0@200"
+  expect kernel.step(-5001) is not none and kernel.layout() == "0@2200"
+}
+
+test "a collision can pull a booking into its rest, which counts as a move" {
+  var kernel = Kernel.new(100)
+  _ = kernel.add_with_rest(small_task, 20)
+  _ = kernel.add(small_task)
+  expect kernel.step(101) is not none and kernel.layout() == "1@10 0@30"
+  expect kernel.step(35) is none and kernel.layout() == "0@25 1@35"
+  expect kernel.report().bookings_moved == 1
+}
+
+test "a new booking that's pulled into its rest is judged where it lands" {
+  var kernel = Kernel.new(100)
+  _ = kernel.add(small_task)
+  _ = kernel.add_with_rest(small_task, 18)
+  expect kernel.step(50) is none and kernel.layout() == "1@10 0@40"
+
+  // Task 1 asks for tick 38, and is pulled to tick 30.
+  var hurried = copy kernel
+  expect hurried.step(29) == Alarm { task: 1, at: 20, cause: :late(1) }
+  expect kernel.step(30) is none and kernel.layout() == "1@30 0@40"
+  expect kernel.report().bookings_moved == 1 and hurried.report().bookings_moved == 1
+}
+
+test "a rest takes no room, but has to fit in the fallback period with its own task's cost" {
+  var kernel = Kernel.new(5000)
+  expect kernel.add_with_rest(level, 4801) fails RestTooLong {}
+  expect kernel.add_with_rest(level, 4800) == 0
+  expect kernel.add_with_rest(level, 4800) == 1
+  expect kernel.add_with_rest(Task { ..level, cost: 4601 }, 400) fails :no_fallback_room
+  for _ in 0..2 { _ = kernel.step(5001) }
+  expect kernel.layout() == "0@5000 1@5200"
+  expect "{RestTooLong {}}" == "the rest is too long for the fallback period"
+}
+
+test "a task whose rest outlasts every safe wait is never on time, unless that rest is too long" {
+  var kernel = Kernel.new(100)
+  expect kernel.add_with_rest(small_task, each(91, (1 << 31) - 1)) fails RestTooLong {}
+  expect kernel.add_with_rest(small_task, each(31, 90)) fails :never_on_time
+  expect kernel.add_with_rest(small_task, 30) == 0
+  expect kernel.step(50) is none and kernel.layout() == "0@40"
+}
+
+test "the longest rest can start at the clock's last tick" {
+  longest = (1 << 31) - 2
+  var kernel = Kernel.new(longest + 1)
+  kernel.idle_until(last_tick - 1)
+  _ = kernel.add_with_rest(
+    Task { ..level, drift: Drift { amount: 1, per: 1 << 30 }, cost: 1 },
+    longest,
+  )
+  expect kernel.step(5001) is not none and kernel.next()?.start == last_tick + longest
+}

@@ -4,6 +4,9 @@
 // their products fit in an Int.
 pub type Span = Int where 1 <= it < 1 << 31
 
+// The ticks for which a task asks to be left alone after each of its runs.
+pub type Rest = Int where 0 <= it < 1 << 31
+
 // A measured value, in a unit that the caller chooses, such as thousandths of a degree.
 pub type Reading = i32
 
@@ -37,11 +40,12 @@ pub fn Task.safe_wait(self, reading: Reading) -> Int {
 // The reading that's furthest from both limits.
 pub fn Limits.middle(self) -> Reading { Reading(@low + (Int(@high) - @low) / 2) }
 
-// Whether any reading gives a safe wait that's long enough for the run that took it to end.
-pub fn Task.can_be_on_time(self) -> Bool {
-  claim result == any reading: Reading { @safe_wait(reading) >= @cost }
+// Whether any reading gives a safe wait that's long enough for the run that took it to end, and for
+// the rest after it.
+pub fn Task.can_be_on_time(self, rest: Rest = 0) -> Bool {
+  claim result == any reading: Reading { @safe_wait(reading) >= @cost + rest }
 
-  @safe_wait(@limits.middle()) >= @cost
+  @safe_wait(@limits.middle()) >= @cost + rest
 }
 
 // Whether a value could drift from `reading` to `value` in this many ticks.

@@ -39,6 +39,10 @@ test "a task can be on time just when some reading's wait covers its cost" {
   }
 }
 
+test "a task that rests can be on time just when some reading's wait covers its rest too" {
+  expect heater.can_be_on_time(156) and not heater.can_be_on_time(157)
+}
+
 test "the widest limits leave room for a cost of just under 2^30, at one unit a tick" {
   limits = Limits { low: i32.min_value(), high: i32.max_value() }
   task = Task { limits, drift: Drift { amount: 1, per: 1 }, cost: (1 << 30) - 1 }
