@@ -536,15 +536,15 @@ fn alarm_cause(limits: Limits, reading: Reading?, ticks_late: Int) -> Cause? {
 // Gives a task new limits and a new drift bound. A slower bound only applies from its next reading.
 //
 // Its last run is then judged again. If it isn't booked by the start that it would have asked for
-// with these settings, it's booked afresh. The result is the alarm, if any, that the run would
-// raise with that booking. A task that's paused, or hasn't run since it was added or resumed, just
-// takes the settings.
+// with these settings and its rest, it's booked afresh. The result is the alarm, if any, that the
+// run would raise with that booking. A task that's paused, or hasn't run since it was added or
+// resumed, just takes the settings.
 pub fn Kernel.change(edit self, id: TaskId, limits: Limits, drift: Drift) -> Alarm? fails Refusal {
   claim if (old self).lacks(id) {
     fails :no_such_task
   } else if every reading: Reading {
     spec cost = (old @members)[id].task.cost
-    Task { limits, drift, cost }.safe_wait(reading) < cost
+    Task { limits, drift, cost }.safe_wait(reading) < cost + (old @members)[id].rest
   } {
     fails :never_on_time
   } else {
@@ -563,6 +563,7 @@ pub fn Kernel.change(edit self, id: TaskId, limits: Limits, drift: Drift) -> Ala
     member.task == Task { ..was.task, limits, drift }
       and member.fastest_drift
         == (if drift.is_faster_than(was.fastest_drift) { drift } else { was.fastest_drift })
+      and member.rest == was.rest
       and member.phase == was.phase
       and member.last_reading == was.last_reading
       and member.alarms.count == was.alarms.count + Int(result is not none)
@@ -591,16 +592,16 @@ pub fn Kernel.change(edit self, id: TaskId, limits: Limits, drift: Drift) -> Ala
 
   // Otherwise it's booked, and its moves are counted, by the same rules as in `complete`.
   claim if succeeds and @members[id].phase is :running(history) {
-    spec latest = @start_asked_again(id, history)
+    spec asked = @start_asked_again(id, history)
     spec others = runs_except(old @bookings(), id)
     every booked in @bookings() {
-      if booked.task == id and (old @table).start_of(id) > latest {
-        booked.start == (old @table).start_if_brought_forward(id, latest)
-          and is_fitted_in(Run { ..booked, start: max(latest, booked.start) }, others, @bookings())
+      if booked.task == id and (old @table).start_of(id) > asked {
+        booked.start == (old @table).start_if_brought_forward(id, asked)
+          and is_fitted_in(Run { ..booked, start: max(asked, booked.start) }, others, @bookings())
           and @bookings_moved
-            == old @bookings_moved + count_moved(others, @bookings()) + Int(booked.start < latest)
-          and if is_free(others, @now(), latest, booked.cost) {
-            booked.start == latest and every other in others { @bookings().has(other) }
+            == old @bookings_moved + count_moved(others, @bookings()) + Int(booked.start < asked)
+          and if is_free(others, @now(), asked, booked.cost) {
+            booked.start == asked and every other in others { @bookings().has(other) }
           }
       }
     }
@@ -608,7 +609,7 @@ pub fn Kernel.change(edit self, id: TaskId, limits: Limits, drift: Drift) -> Ala
 
   // There's an alarm unless the run is in time, and even then it ends within a fallback period.
   claim if succeeds and @members[id].phase is :running(history) {
-    spec latest = @start_asked_again(id, history)
+    spec latest = @latest_start_again(id, history)
     every booked in @bookings() {
       if booked.task == id {
         (result is none) == (history.last_result is not none and booked.start <= latest)
@@ -620,24 +621,25 @@ pub fn Kernel.change(edit self, id: TaskId, limits: Limits, drift: Drift) -> Ala
   claim if succeeds and result is some(alarm) and @members[id].phase is :running(history) {
     alarm.task == id
       and alarm.at == @now()
-      and @is_true_cause(alarm, history.last_result, @start_asked_again(id, history))
+      and @is_true_cause(alarm, history.last_result, @latest_start_again(id, history))
   }
 
   if not @has_task(id) { fail :no_such_task }
 
   edit member = @members[id]
   changed = Task { limits, drift, cost: member.task.cost }
-  if not changed.can_be_on_time() { fail :never_on_time }
+  if not changed.can_be_on_time(member.rest) { fail :never_on_time }
 
   member.task = changed
   if drift.is_faster_than(member.fastest_drift) { member.fastest_drift = drift }
 
   :running(History { last_start, last_result, .. }) = member.phase else return none
   latest = last_start + member.wait_after(last_result, @fallback_period)
+  asked = max(latest, member.end_of_rest(last_start))
   var start = @table.start_of(id)
-  if start > latest {
-    booking = @table.bring_forward(id, latest)
-    add_to_count(edit @bookings_moved, booking.moves(latest))
+  if start > asked {
+    booking = @table.bring_forward(id, asked)
+    add_to_count(edit @bookings_moved, booking.moves(asked))
     start = booking.start
   }
 
@@ -647,6 +649,12 @@ pub fn Kernel.change(edit self, id: TaskId, limits: Limits, drift: Drift) -> Ala
 
 // The start that a task's last run asks for, with the settings that are now in force.
 spec fn Kernel.start_asked_again(self, id: TaskId, history: History) -> Int {
+  last_end = history.last_start + @members[id].task.cost
+  max(@latest_start_again(id, history), last_end + @members[id].rest)
+}
+
+// The start that it would ask for with no rest.
+spec fn Kernel.latest_start_again(self, id: TaskId, history: History) -> Int {
   history.last_start + match (history.last_result, @members[id].last_reading) {
     (some(value), _) => @wait_in_force(id, value)
     (none, some(last)) => min(@wait_in_force(id, last), @fallback_period)

@@ -710,3 +710,39 @@ test "the longest rest can start at the clock's last tick" {
   )
   expect kernel.step(5001) is not none and kernel.next()?.start == last_tick + longest
 }
+
+test "a change keeps a task's rest, and counts it from the end of the last run" {
+  (time, start, next_start) = each((1000, 2000, 4000), (3000, 3000, 5000))
+  var kernel = level_kernel()
+  expect kernel.step(0) is none and kernel.layout() == "0@49800"
+  kernel.idle_until(time)
+  expect kernel.set_limits(0, 100, 5000) == Alarm { task: 0, at: time, cause: :outside_limits }
+  expect kernel.layout() == "0@{start}"
+  expect kernel.step(0) is not none and kernel.layout() == "0@{next_start}"
+}
+
+test "a change is late if the rest outlasts the new safe wait, even when nothing moves" {
+  var kernel = level_kernel()
+  expect kernel.step(0) is none
+  expect kernel.set_limits(0, -220, 5000) is none and kernel.layout() == "0@2000"
+  expect kernel.set_limits(0, -219, 5000) == Alarm { task: 0, at: 200, cause: :late(10) }
+  expect kernel.layout() == "0@2000" and kernel.report().bookings_moved == 0
+}
+
+test "a change leaves a booking that was pulled into its rest, and judges it there" {
+  var kernel = Kernel.new(100)
+  _ = kernel.add_with_rest(small_task, 20)
+  _ = kernel.add(small_task)
+  expect kernel.step(40) is none and kernel.step(35) is none and kernel.layout() == "0@25 1@35"
+  kernel.pause(1)
+  expect kernel.set_limits(0, 5, 100) is none and kernel.layout() == "0@25"
+  expect kernel.set_limits(0, 6, 100) == Alarm { task: 0, at: 20, cause: :late(1) }
+  expect kernel.layout() == "0@25" and kernel.report().bookings_moved == 1
+}
+
+test "a change is refused if the task's rest would outlast every safe wait" {
+  var kernel = level_kernel()
+  if each(false, true) { kernel.pause(0) }
+  expect kernel.set_limits(0, 0, 439) fails :never_on_time
+  expect kernel.set_limits(0, 0, 440) is none
+}
