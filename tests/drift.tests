@@ -75,9 +75,12 @@ test "through changes and pauses, the drift in force never takes a promised valu
   seed: u32,
 ) {
   var rng = random.new(seed), kernel = Kernel.new(200), watches = List<Watch>()
+
+  // At the fastest drift, a rest of 13 ticks still leaves the best reading in time.
+  has_rests = each(false, true)
   for _ in 0..1 + rng.below(20) {
     task = draw_task(edit rng)
-    _ = kernel.add(task)
+    _ = if has_rests { kernel.add_with_rest(task, rng.below(14)) } else { kernel.add(task) }
     watches.push(Watch { task })
   }
 

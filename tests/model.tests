@@ -2,15 +2,18 @@
 // with it.
 
 import random
-import selftrigger { Alarm, Cause, Drift, Kernel, Limits, Report, Run, Task, TaskAlarms, TaskState }
+import selftrigger {
+  Alarm, Cause, Drift, Kernel, Limits, Report, RestTooLong, Run, Task, TaskAlarms, TaskState,
+}
 
 type Cost = Int where 1 <= it <= 6
 type Rate = Int where 1 <= it <= 4
 type Level = Int where -2 <= it <= 42
+type Rest = Int where 0 <= it <= 16
 type Number = u32 where it <= 4
 
 type Step =
-  | add(Cost, Rate, Rate)
+  | add(Cost, Rate, Rate, Rest?)
   | read(Level)
   | lose_reading
   | idle(Rate)
@@ -26,6 +29,7 @@ type Model {
   fallback_period: Int,
   now: Int = 0,
   tasks: List<Task> = [],
+  rests: List<Int> = [],
   states: List<TaskState> = [],
   booked: List<Run> = [],
   fixed_rates: List<FixedRate> = [],
@@ -73,9 +77,10 @@ fn Model.book(edit self, task: u32, latest: Int) -> Int {
   }
 }
 
-fn Model.add(edit self, task: Task) {
+fn Model.add(edit self, task: Task, rest: Int) {
   id = u32(@tasks.size)
   @tasks.push(task)
+  @rests.push(rest)
   @states.push(:active)
   @bounds.push([task.drift])
   _ = @book(id, @now)
@@ -116,10 +121,10 @@ fn stays_inside(task: Task, reading: Int, ticks: Int) -> Bool {
     and reading * per + amount * ticks <= task.limits.high * per
 }
 
-// Alone, a task is in time if its value stays inside for one run and the next straight after it.
-fn can_be_on_time(task: Task) -> Bool {
+// Alone, a task is in time if its value stays inside for one run, its rest and the next run.
+fn can_be_on_time(task: Task, rest: Int) -> Bool {
   for reading in Int(task.limits.low)..=task.limits.high {
-    if stays_inside(task, reading, 2 * task.cost) { return true }
+    if stays_inside(task, reading, task.cost + rest + task.cost) { return true }
   }
 
   false
@@ -166,12 +171,15 @@ fn Model.judge_last_run(edit self, id: u32) -> Alarm? {
     latest = min(latest, run.start + @wait(id, value))
   }
 
-  var start = latest
-  if not @booked.any(booked => booked.task == id and booked.start <= latest) {
+  var asked = latest
+  while asked - (run.start + run.cost) < @rests[id] { asked += 1 }
+
+  if not @booked.any(booked => booked.task == id and booked.start <= asked) {
     @booked.retain(booked => booked.task != id)
-    start = @book(id, latest)
+    _ = @book(id, asked)
   }
 
+  start = @booked.first_where(booked => booked.task == id)?.start else panic("the task is booked")
   cause: Cause = match reading {
     none => :no_reading
     some(value) if not stays_inside(task, value, 0) => :outside_limits
@@ -210,14 +218,21 @@ fn Pair.new(fallback_period: Int) -> Pair {
   Pair { kernel: Kernel.new(fallback_period), model: Model { fallback_period } }
 }
 
-fn Pair.add(edit self, task: Task) {
+fn add_to(edit kernel: Kernel, task: Task, given_rest: Int?) -> u32 {
+  if given_rest is some(rest) { kernel.add_with_rest(task, rest) } else { kernel.add(task) }
+}
+
+fn Pair.add(edit self, task: Task, given_rest: Int?) {
+  rest = given_rest else 0
   if @model.room_taken() + task.cost > @model.fallback_period {
-    expect @kernel.add(task) fails :no_fallback_room
-  } else if not can_be_on_time(task) {
-    expect @kernel.add(task) fails :never_on_time
+    expect add_to(edit @kernel, task, given_rest) fails :no_fallback_room
+  } else if task.cost + rest > @model.fallback_period {
+    expect add_to(edit @kernel, task, given_rest) fails RestTooLong {}
+  } else if not can_be_on_time(task, rest) {
+    expect add_to(edit @kernel, task, given_rest) fails :never_on_time
   } else {
-    expect @kernel.add(task) == @model.tasks.size
-    @model.add(task)
+    expect add_to(edit @kernel, task, given_rest) == @model.tasks.size
+    @model.add(task, rest)
   }
 
   @compare()
@@ -246,7 +261,7 @@ fn Pair.idle(edit self, ticks: Int) {
 fn Pair.change(edit self, id: u32, limits: Limits, drift: Drift) {
   if @model.has_task(id) {
     task = Task { ..@model.tasks[id], limits, drift }
-    if can_be_on_time(task) {
+    if can_be_on_time(task, @model.rests[id]) {
       expect @kernel.change(id, limits, drift) == @model.change(id, task)
     } else {
       expect @kernel.change(id, limits, drift) fails :never_on_time
@@ -305,14 +320,15 @@ test "the kernel agrees with the plain version" (steps: List<Step>) {
   var pair = Pair.new(16)
   for step in steps {
     match step {
-      :add(cost, amount, per) => {
+      :add(cost, amount, per, rest) => {
         drift = Drift { amount: i32(amount), per }
         task = Task { limits: Limits { low: 0, high: 40 }, drift, cost }
-        pair.add(task)
+        pair.add(task, rest)
 
-        // These limits suit every cost and drift, so the hastiest tasks get to run too.
-        if not can_be_on_time(task) {
-          pair.add(Task { ..task, limits: Limits { low: 0, high: 96 } })
+        // These limits suit every cost, drift and rest, so the hastiest tasks get to run too.
+        if not can_be_on_time(task, rest else 0) {
+          high = i32(96 + 8 * (rest else 0))
+          pair.add(Task { ..task, limits: Limits { low: 0, high } }, rest)
         }
       }
       :read(level) => pair.complete(i32(level))
@@ -349,13 +365,15 @@ fn Pair.interrupt(edit self, edit rng: random.Rng) {
 test "a crowded kernel agrees with the plain version" (seed: u32) {
   var rng = random.new(seed), pair = Pair.new(150)
   is_interrupted = each(false, true)
+  has_rests = each(false, true)
   for step in 0..200 {
     if is_interrupted and rng.below(3) == 0 { pair.interrupt(edit rng) }
 
     if step < 20 or rng.below(10) == 0 {
       low = i32(rng.below(2_000_000) - 1_000_000)
       drift = Drift { amount: i32(3 + rng.below(2)), per: 2 }
-      pair.add(Task { limits: Limits { low, high: low + 1000 }, drift, cost: 1 + rng.below(8) })
+      task = Task { limits: Limits { low, high: low + 1000 }, drift, cost: 1 + rng.below(8) }
+      pair.add(task, if has_rests and rng.below(4) > 0 { rng.below(150) } else { none })
       continue
     }
 
