@@ -2,7 +2,7 @@
 // changed in the afternoon. In the evening, the pH probe is taken out for cleaning, and the heater
 // gets its night settings.
 
-import selftrigger { Alarm, Drift, Kernel, Limits, Reading, Run, Task, TaskId }
+import selftrigger { Alarm, Drift, Kernel, Limits, Reading, Rest, Run, Task, TaskId }
 
 // A tick is a tenth of a second.
 const second = 10
@@ -22,6 +22,9 @@ const night_limits = Limits { low: 24_500_000, high: 26_500_000 }
 // The siphon and the bucket each move the level by 40 mm in ten minutes, far past its limits.
 const siphon_rate = 6667
 
+// The pump is slow, so even in trouble the level is only checked every 2 seconds.
+const level_rest = 18
+
 // Values are in millionths of a degree, of a millimeter and of a pH unit. Each falls by itself, and
 // rises while its heater, pump or doser is on. The rates and the drift bound are for one tick.
 table Loop    | low: Reading | high: Reading | fall: Int | rise: Int | drift: Reading | cost: Int {
@@ -36,6 +39,10 @@ fn Loop.task(self) -> Task {
     drift: Drift { amount: @drift, per: 1 },
     cost: @cost,
   }
+}
+
+fn Loop.rest(self) -> Rest {
+  if self == :level { level_rest } else { 0 }
 }
 
 fn Loop.id(self) -> TaskId { TaskId(Int(self)) }
@@ -147,7 +154,7 @@ fn booked_time(kernel: Kernel, id: TaskId) -> Text {
 
 fn main() {
   var kernel = Kernel.new(fallback_period)
-  for kind in Loop.all { _ = kernel.add(kind.task()) }
+  for kind in Loop.all { _ = kernel.add_with_rest(kind.task(), kind.rest()) }
 
   targets = Loop.all.map(kind => kind.task().limits.middle())
   var tank = Tank { gauges: targets.map(target => Gauge { value: target, target }) }

@@ -10,14 +10,16 @@ fn run_demo() -> Text {
 test "the day's two mishaps raise alarms, and no reading is outside its limits" {
   output = run_demo()
   expect output.lines().filter(line => line.contains("ALARM")) == [
-    "14:45  ALARM: level can't be checked in time (booked 100 ms late)",
+    "14:40  ALARM: level can't be checked in time (booked 100 ms late)",
     "20:02  ALARM: acidity has no reading, and drops to the fallback rate",
   ]
 
   // A day has 17,280 fallback periods, for each of three tasks, less 240 for the water change.
-  expect output.contains("4039 runs, where the fallback rate takes 51600")
+  expect output.contains("3652 runs, where the fallback rate takes 51600")
+
+  // The level raises its first alarm, and one every 2 seconds for the 3 minutes until the refill.
   expect output.ends_with(
-    "90 promises that couldn't be made\n  temperature: 0\n  level: 2\n  acidity: 88\n"
+    "179 promises that couldn't be made\n  temperature: 0\n  level: 91\n  acidity: 88\n"
   )
 }
 
