@@ -11,8 +11,8 @@ spec fn Kernel.wait_in_force(self, id: TaskId, reading: Reading) -> Int {
   Task { ..@members[id].task, drift: @members[id].fastest_drift }.safe_wait(reading)
 }
 
-// Collisions and alarms can't undo the order of two safe waits: the run that's booked for the
-// nearer reading is never the later one.
+// Collisions, alarms and rests can't undo the order of two safe waits: the run that's booked for
+// the nearer reading is never the later one.
 fn nearer_is_never_booked_later(
   kernel: Kernel,
   run: Run,
@@ -27,8 +27,8 @@ fn nearer_is_never_booked_later(
   _ = after_near.complete(run, near)
   _ = after_far.complete(run, far)
 
-  spec sooner = run.start + kernel.safe_wait(run.task, near)
-  spec later = run.start + kernel.safe_wait(run.task, far)
+  spec sooner = kernel.start_asked(run, near)
+  spec later = kernel.start_asked(run, far)
   proof timetable.sooner_is_never_booked_later(kernel.table, sooner, later)
 
   proof_only(
@@ -43,8 +43,9 @@ fn nearer_is_never_booked_later(
 }
 
 // Take any way of booking the task again, at `start`, with the other runs in any order but none of
-// them later. If that would be in time, so is the kernel's booking, and a reading raises no alarm.
-// If it would be late, the kernel's is no later.
+// them later. If that and the end of the rest would both be in time, so is the kernel's booking,
+// and a reading raises no alarm. If it's after the start that the task asks for, the kernel's is no
+// later.
 fn no_plan_beats_complete(
   kernel: Kernel,
   run: Run,
@@ -60,18 +61,19 @@ fn no_plan_beats_complete(
   alarm = after.complete(run, reading)
 
   spec latest = kernel.latest_start(run, reading)
+  spec rested = max(start, run.end() + kernel.members[run.task].rest)
   proof timetable.no_plan_does_better(
     kernel.bookings()[1..],
     run.end(),
     Run { ..run, start },
-    latest,
+    kernel.start_asked(run, reading),
     plan,
   )
 
   proof_only(
-    (if reading is not none and start <= latest { alarm is none })
+    (if reading is not none and rested <= latest { alarm is none })
       and every booked in after.bookings() {
-        if booked.task == run.task { booked.start <= max(latest, start) }
+        if booked.task == run.task { booked.start <= max(latest, rested) }
       }
   )
 }
@@ -112,14 +114,16 @@ fn no_plan_beats_change(
   alarm = after.change(new.task, limits, drift) catch _ { return proof_only(true) }
   :running(history) = after.members[new.task].phase else return proof_only(true)
 
-  spec latest = after.start_asked_again(new.task, history)
+  spec latest = after.latest_start_again(new.task, history)
+  spec asked = after.start_asked_again(new.task, history)
+  spec rested = max(new.start, history.last_start + new.cost + kernel.members[new.task].rest)
   spec others = runs_except(kernel.bookings(), new.task)
-  proof timetable.no_plan_does_better(others, kernel.now(), new, latest, plan)
+  proof timetable.no_plan_does_better(others, kernel.now(), new, asked, plan)
 
   proof_only(
-    (if history.last_result is not none and new.start <= latest { alarm is none })
+    (if history.last_result is not none and rested <= latest { alarm is none })
       and every booked in after.bookings() {
-        if booked.task == new.task { booked.start <= max(latest, new.start) }
+        if booked.task == new.task { booked.start <= max(latest, rested) }
       }
   )
 }
@@ -149,6 +153,7 @@ fn no_plan_beats_resume(kernel: Kernel, first: Run, plan: [Run]) -> ProofOnly<Bo
 // Every call that can change a kernel. Add any new one here, so that the next laws cover it.
 type Call =
   | add(Task)
+  | add_with_rest(Task, Rest)
   | complete(Run, Reading?)
   | idle_until(Int)
   | change(TaskId, Limits, Drift)
@@ -159,6 +164,7 @@ type Call =
 fn Kernel.make(edit self, call: Call) -> Alarm? {
   match call {
     :add(task) => _ = @add(task)
+    :add_with_rest(task, rest) => _ = @add_with_rest(task, rest)
     :complete(run, reading) => return @complete(run, reading)
     :idle_until(time) => @idle_until(time)
     :change(id, limits, drift) => return @change(id, limits, drift)
@@ -175,7 +181,7 @@ fn Call.ends_promise_to(self, id: TaskId) -> Bool {
   match self {
     :complete(run, _) => run.task == id
     :change(other, _, _) | :pause(other) | :remove(other) => other == id
-    :add(_) | :idle_until(_) | :resume(_) => false
+    :add(_) | :add_with_rest(_, _) | :idle_until(_) | :resume(_) => false
   }
 }
 
@@ -325,8 +331,8 @@ fn a_failed_sensor_never_lengthens_the_wait(
   _ = without.complete(missed, none)
   _ = repeated.complete(missed, reading)
 
-  spec sooner = after.latest_start(missed, none)
-  spec later = after.latest_start(missed, reading)
+  spec sooner = after.start_asked(missed, none)
+  spec later = after.start_asked(missed, reading)
   spec member = after.members[run.task]
   proof task.faster_never_waits_longer(member.task, member.fastest_drift, reading)
   proof timetable.sooner_is_never_booked_later(after.table, sooner, later)
@@ -343,14 +349,14 @@ fn a_failed_sensor_never_lengthens_the_wait(
 }
 
 // A task that's accepted has a reading that gets it booked in time, at least when it's alone.
-fn an_accepted_task_can_be_on_time(kernel: Kernel, task: Task) -> ProofOnly<Bool> {
+fn an_accepted_task_can_be_on_time(kernel: Kernel, task: Task, rest: Rest) -> ProofOnly<Bool> {
   claim succeeds and result
 
   var after = copy kernel
-  _ = after.add(task) catch _ { return proof_only(true) }
+  _ = after.add_with_rest(task, rest) catch _ { return proof_only(true) }
 
   var alone = Kernel.new(kernel.fallback_period)
-  _ = alone.add(task)
+  _ = alone.add_with_rest(task, rest)
   run = alone.next() else return proof_only(false)
   alarm = alone.complete(run, task.limits.middle())
   proof_only(alarm is none)
@@ -358,16 +364,21 @@ fn an_accepted_task_can_be_on_time(kernel: Kernel, task: Task) -> ProofOnly<Bool
 
 // A task that's refused as never on time couldn't be kept safe by any scheduler. From any reading,
 // its fastest drift passes a limit before a second run could end, even one straight after the
-// first.
-fn a_refused_task_is_never_safe(kernel: Kernel, task: Task, reading: Reading) -> ProofOnly<Bool> {
+// first and its rest.
+fn a_refused_task_is_never_safe(
+  kernel: Kernel,
+  task: Task,
+  rest: Rest,
+  reading: Reading,
+) -> ProofOnly<Bool> {
   claim succeeds and result
 
   spec distance = min(reading - task.limits.low, task.limits.high - reading)
   var after = copy kernel
-  _ = after.add(task) catch refusal {
+  _ = after.add_with_rest(task, rest) catch refusal {
     return proof_only(
       if refusal is :never_on_time {
-        task.drift.amount * 2 * task.cost > distance * task.drift.per
+        task.drift.amount * (2 * task.cost + rest) > distance * task.drift.per
       }
     )
   }
@@ -387,7 +398,7 @@ fn no_alarm_is_hidden(fallback_period: Span, calls: [Call], id: TaskId) -> Proof
       == if id < kernel.members.size { kernel.members[id].alarms } else { TaskAlarms {} }
 
     alarm = kernel.make(call) catch _ { continue }
-    if call is :add(_) { added += 1 }
+    if call is :add(_) | :add_with_rest(_, _) { added += 1 }
     if alarm?.task == id {
       returned = TaskAlarms { count: returned.count + 1, last: alarm }
     }

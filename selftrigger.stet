@@ -301,6 +301,29 @@ pub fn Kernel.add_with_rest(edit self, task: Task, rest: Rest) -> TaskId
 
   claim if fails { identical(self, old self) }
 
+  // Apart from the rest, these say just what `add` does.
+  claim @now() == old @now() and @fallback_period == old @fallback_period
+  claim if succeeds {
+    result == old @members.size
+      and @members == old @members + [Member { task, fastest_drift: task.drift, rest }]
+  }
+
+  claim none_is_later(old @bookings(), @bookings())
+  claim if succeeds {
+    every booked in @bookings() {
+      if booked.task == result { is_fitted_in(booked, old @bookings(), @bookings()) }
+    }
+  }
+
+  claim if succeeds {
+    @bookings()
+      .has(Run { task: result, start: (old @table).start_if_added(task.cost), cost: task.cost })
+  }
+
+  claim @bookings_moved == old @bookings_moved + count_moved(old @bookings(), @bookings())
+  claim @runs == old @runs and @alarms == old @alarms and @last_alarm == old @last_alarm
+  claim @stopped_fallback_runs == old @stopped_fallback_runs
+
   if not @has_room_for(task) { fail :no_fallback_room }
   if task.cost + rest > @fallback_period { fail RestTooLong {} }
   if not task.can_be_on_time(rest) { fail :never_on_time }
