@@ -348,6 +348,20 @@ fn a_failed_sensor_never_lengthens_the_wait(
   )
 }
 
+// A task with no rest is booked just as if it had asked for its latest start, even one that's
+// before the end of its run.
+fn no_rest_makes_no_difference(kernel: Kernel, run: Run, reading: Reading?) -> ProofOnly<Bool> {
+  proved require kernel.next() == run and run.end() <= last_tick
+  proved require kernel.members[run.task].rest == 0
+  claim succeeds and result
+
+  var after = copy kernel
+  _ = after.complete(run, reading)
+
+  spec start = kernel.table.start_if_rebooked(kernel.latest_start(run, reading))
+  proof_only(after.bookings().has(Run { ..run, start }))
+}
+
 // A task that's accepted has a reading that gets it booked in time, at least when it's alone.
 fn an_accepted_task_can_be_on_time(kernel: Kernel, task: Task, rest: Rest) -> ProofOnly<Bool> {
   claim succeeds and result

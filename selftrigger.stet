@@ -11,8 +11,8 @@ part laws
 
 import ./task
 import ./timetable {
-  Timetable, count_moved, is_booked, is_fitted_in, is_free, is_plan, last_tick, none_is_later,
-  runs_except,
+  Timetable, count_moved, is_blocked, is_booked, is_fitted_in, is_free, is_plan, last_tick,
+  none_is_later, runs_except,
 }
 
 pub type Span = task.Span
@@ -177,6 +177,9 @@ pub type Kernel {
       }
   }
 
+  // Nor can anything but a collision put a run in its task's rest.
+  claim every pub method { keeps_rests(old self, self) }
+
 spec fn Kernel.state_of(self, id: TaskId) -> TaskState? { @members.get(id)?.phase.state() }
 
 // Whether this number was never issued, or has been removed.
@@ -201,6 +204,24 @@ spec fn keeps_tasks(before: [Member], after: [Member]) -> Bool {
         after[id].phase.state() is not :active
           or (after[id].phase is :running(later) and later.first_end == history.first_end)
       }
+  }
+}
+
+// Whether this isn't a first run, and starts before its task's rest is over.
+spec fn Kernel.cuts_rest_short(self, booked: Run) -> Bool {
+  member = @members[booked.task]
+  member.phase is :running(history)
+    and booked.start < history.last_start + member.task.cost + member.rest
+}
+
+// A run that cuts a rest short either did so before, or has just been pulled there. Then it ends as
+// another starts, and a move was counted.
+spec fn keeps_rests(before: Kernel, after: Kernel) -> Bool {
+  every booked in after.bookings() {
+    if after.cuts_rest_short(booked) {
+      (before.bookings().has(booked) and before.cuts_rest_short(booked))
+        or (after.bookings_moved > before.bookings_moved and is_blocked(booked, after.bookings()))
+    }
   }
 }
 

@@ -57,6 +57,7 @@ pub fn Timetable.add(edit self, task: TaskId, cost: Span) -> Booking {
   claim none_is_later(old @runs, @runs)
   claim is_fitted_in(Run { task, start: result.start, cost }, old @runs, @runs)
   claim result.pulled == count_moved(old @runs, @runs)
+  claim only_collisions_pull(task, @now, old @runs, @runs, result)
 
   @runs.insert(0, Run { task, start: @now, cost })
   @load += cost
@@ -75,6 +76,7 @@ pub fn Timetable.rebook_first(edit self, latest: Int) -> Booking {
   claim result.start == (old self).start_if_rebooked(latest)
   claim none_is_later((old @runs)[1..], @runs)
   claim result.pulled == count_moved((old @runs)[1..], @runs)
+  claim only_collisions_pull(first.task, latest, old @runs, @runs, result)
   claim if is_free((old @runs)[1..], @now, latest, first.cost) {
     result.start == latest and every other in (old @runs)[1..] { @runs.has(other) }
   }
@@ -99,6 +101,7 @@ pub fn Timetable.bring_forward(edit self, task: TaskId, latest: Int) -> Booking 
   claim result.start <= before.start
   claim none_is_later(old @runs, @runs)
   claim result.pulled == count_moved(others, @runs)
+  claim only_collisions_pull(task, latest, old @runs, @runs, result)
   claim if is_free(others, @now, latest, before.cost) {
     result.start == latest and every other in others { @runs.has(other) }
   }
@@ -160,6 +163,7 @@ fn move_first(edit runs: [Run], now: Tick, latest: Int) -> Booking {
   claim result.start == find_spot(others, now, (old runs)[0].cost, latest).start
   claim none_is_later(others, runs)
   claim result.pulled == count_moved(others, runs)
+  claim only_collisions_pull((old runs)[0].task, latest, others, runs, result)
   claim if is_free(others, now, latest, (old runs)[0].cost) {
     result.start == latest and every other in others { runs.has(other) }
   }
@@ -334,6 +338,26 @@ pub spec fn is_as_late_as_possible(wanted: [Run], runs: [Run]) -> Bool {
     is_no_later(run, wanted[i])
       and (run.start == wanted[i].start or (i + 1 < runs.size and run.end() == runs[i + 1].start))
   }
+}
+
+// Whether `task` starts no sooner than `latest`, and each other run is where it was in `before`,
+// unless a collision pulled it and `booking` counts a move.
+spec fn only_collisions_pull(
+  task: TaskId,
+  latest: Int,
+  before: [Run],
+  after: [Run],
+  booking: Booking,
+) -> Bool {
+  every run in after {
+    (if run.task == task { run.start >= latest } else { before.has(run) })
+      or (booking.moves(latest) > 0 and is_blocked(run, after))
+  }
+}
+
+// Whether `run` couldn't start a tick later without a collision.
+pub spec fn is_blocked(run: Run, runs: [Run]) -> Bool {
+  any next in runs { next.start == run.end() }
 }
 
 // Whether a run could start at `start` without a collision.
