@@ -42,16 +42,21 @@ alarm: task 0 is booked 1,000 ticks too late
 |-|-|
 | `Kernel.new(fallback_period)` | Makes an empty kernel, at tick 0. |
 | `add(task)` | Books a task's first run, and returns its number, counting from 0. It fails with `no_fallback_room` if the costs of the active and paused tasks would add up to more than the fallback period. Otherwise it fails with `never_on_time` if even the task's longest safe wait is less than its cost, or with `out_of_numbers` after 2^32 tasks. |
+| `add_with_rest(task, rest)` | Adds a task that asks to be left alone for `rest` ticks after each run. It fails as `add` does, counting the rest with the cost for `never_on_time`. If there's room, but the task's cost and rest add up to more than the fallback period, it fails first with `RestTooLong`, which is a type of its own and not a `Refusal`. |
 | `next()`, `bookings()` | Return the next run, or all of them in order. |
 | `complete(run, reading)` | Records the next run, and books its task again. Pass `none` if the sensor failed. It returns an alarm if the new run is `late`, the value is `outside_limits`, or there's `no_reading`. |
-| `change(id, limits, drift)` | Gives a task new settings, and judges its last run again. It may bring the task's booking forward, and returns the alarm, if any, that the run would now raise. It fails with `never_on_time` as `add` does. |
+| `change(id, limits, drift)` | Gives a task new settings, and judges its last run again. It may bring the task's booking forward, and returns the alarm, if any, that the run would now raise. The task keeps its cost and rest, and it fails with `never_on_time` as a new task would. |
 | `pause(id)`, `resume(id)` | Drop a task's booking, or book it again like a new task's first run. A paused task keeps its room in the fallback period. Repeating either changes nothing. |
 | `remove(id)` | Pauses a task for good, and frees its room. Its number is never given again, and its alarms stay in the report. |
 | `now()`, `idle_until(time)` | Read the kernel's clock, or move it on between runs, as before a later `add`, a change or a report. |
 | `report()` | Gives the runs made, the runs saved against the fallback rate, the bookings moved, the number of alarms and the last one. Its `task_alarms[task]` has that task's own `count` and `last` alarm, which a good run doesn't clear, and `task_states[task]` says whether it's `active`, `paused` or `removed`. Each call allocates those lists. |
 | `task.safe_wait(reading)` | Gives the most ticks from the start of one run to the start of the next. |
 
-A task is booked again even after an alarm. If it's late or outside its limits, that's as soon as it can run without delaying another. With no reading, it asks for the safe wait of its most recent one, counted from this run's start, or for the fallback period if that's shorter or it has never had a reading. So a sensor that dies near a limit, or past it, keeps its task busy. That wait keeps watch but promises nothing, since the value may have drifted since it was read.
+A task is booked again even after an alarm. If it's late or outside its limits, that's as soon as it can run, after any rest, without delaying another. With no reading, it asks for the safe wait of its most recent one, counted from this run's start, or for the fallback period if that's shorter or it has never had a reading. So a sensor that dies near a limit, or past it, keeps its task busy, unless it has a rest. That wait keeps watch but promises nothing, since the value may have drifted since it was read.
+
+A rest stops a task in trouble from taking the whole processor. After each run, with or without a reading, the task asks for the end of its rest if that's later than the start it would otherwise ask for. A change counts the rest from the end of the last run. A collision can still pull a run into its rest, which counts as a move, and a first run doesn't wait for one. Other tasks can run meanwhile, so a rest takes no room in the fallback period.
+
+The value still drifts while its task rests. If a rest outlasts the safe wait, the rest wins and the alarm is `late`, counted from the latest safe start. So a task with a rest raises alarms further from its limits, and its value may pass one before the next run.
 
 `change`, `pause`, `resume` and `remove` fail with `no_such_task`, before any other refusal, if the number was never issued or has been removed.
 
@@ -61,10 +66,10 @@ Nothing watches a paused task's value, so leave its device safe first. Its fixed
 
 Being accepted only means that a task could be on time alone, with its best reading. If its longest safe wait is under the fallback period, the room that's kept isn't enough for it, and other tasks may make it late on every run. And nothing is promised for any task before its first reading, or its first since it was resumed. Its first run may wait for nearly a fallback period, and raises no alarm, even if the value could pass a limit in that time.
 
-The kernel reads no clock, so it's up to you to do each run between its `start` and `end()`, and it can't tell if you miss one. To add, change, pause, resume or remove a task later, do it between runs: call `idle_until` first, and ask for `next()` again afterward, since it may have changed. Count any delay in waking up as part of the task's cost, and narrow the limits by the sensor's error. Readings are 32-bit, costs and periods are under 2^31 ticks, and the clock stops at 2^62.
+The kernel reads no clock, so it's up to you to do each run between its `start` and `end()`, and it can't tell if you miss one. To add, change, pause, resume or remove a task later, do it between runs: call `idle_until` first, and ask for `next()` again afterward, since it may have changed. Count any delay in waking up as part of the task's cost, and narrow the limits by the sensor's error. Readings are 32-bit, costs, rests and periods are under 2^31 ticks, and the clock stops at 2^62.
 
 ## The demo and the benchmark
-demo/main.stet simulates a day in a reef tank, with a reservoir that runs dry, a water change that pauses a task, a probe that's taken out and night limits for the heater. It makes 4,039 runs where the fallback rate takes 51,600.
+demo/main.stet simulates a day in a reef tank, with a reservoir that runs dry, a water change that pauses a task, a probe that's taken out and night limits for the heater. The level has a rest of 1.8 seconds. The day takes 3,652 runs where the fallback rate takes 51,600.
 
     stet build demo/main.stet -o tmp/demo && tmp/demo
     stet build bench/main.stet -o tmp/bench && tmp/bench
@@ -74,18 +79,19 @@ demo/main.stet simulates a day in a reef tank, with a reservoir that runs dry, a
 ## What's proved
 - Booked runs never overlap, none is in the past, and each active task has exactly one. A paused or removed task has none.
 - Every call leaves each run where it was, or moves it earlier, apart from the one that it completes or whose task it pauses or removes. A pause or removal moves no other run.
-- Runs go in the order of their deadlines, and none is pulled further than that order needs: one that was moved ends just as the next starts. If a task's latest safe start is free, it gets it, and nothing moves.
+- Runs go in the order of their deadlines, and none is pulled further than that order needs: one that was moved ends just as the next starts. If the start that a task asks for is free, it gets it, and nothing moves. That's its latest safe start, or the end of its rest if that's later.
+- No call puts a run in its task's rest, unless it's a first run or a collision pulls it there. It then ends just as another starts, and a move is counted. No call changes a task's rest.
 - With other inputs equal, a reading nearer its limit never gets a longer safe wait. Nor does `complete` give it a later booking, whatever it collides with.
-- A run with no reading asks for the shorter of the fallback period and the safe wait of its task's most recent reading, with the settings in force, whatever calls came in between. It's never booked later than getting that reading again would have booked it, nor more than a fallback period on.
+- A run with no reading asks for the shorter of the fallback period and the safe wait of its task's most recent reading, with the settings in force, whatever calls came in between, or for the end of its rest if that's later. It's never booked later than getting that reading again would have booked it, nor more than a fallback period on.
 - If a reading raises no alarm, a value that keeps to its drift bound stays within its limits until the task's next run ends, whatever calls come in between, unless one changes, pauses or removes that task. With one tick more than the safe wait, it might not.
 - If a change judges a run and raises no alarm, a value that keeps to the drift bound in force is within the new limits until the task's next run ends, unless it's changed, paused or removed again. That holds even if the value has moved, ever since its reading, at the fastest bound that the task has had in that time.
 - A change moves nothing if its task is already booked by the start that it now asks for, or has no run to judge. Otherwise the task is booked afresh, and the rules here for collisions, late runs and counting moves hold for it too.
 - `complete`, or a change that judges a run, returns an alarm exactly when that run had no reading, or the task's booking is past the safe wait. The alarm has the right task, time and cause, and `late` has the exact number of ticks.
-- A run is late only if no order of the bookings could fit it without delaying one of them. It then gets the soonest start that any order allows, as a new or resumed task's first run does. A booking that was pulled earlier counts as due at its new time.
+- A run is late only if its task's rest ends too late, or no order of the bookings could fit it without delaying one of them. If it's booked after the start that it asked for, it gets the soonest that any order allows, as a new or resumed task's first run does. A booking that was pulled earlier counts as due at its new time.
 - `complete` never raises an alarm for a reading whose safe wait is at least a fallback period. After its alarm, the task's next run starts within one fallback period of its last. After a change's alarm, or a resume, that run ends within one fallback period of the call.
 - A paused task keeps its room, alarms and most recent reading, and can always be resumed. A removed task frees its room, keeps its alarms and never comes back.
-- A call is refused exactly when it has to be, says why, and changes nothing. For `add`, that's when the costs wouldn't fit in the fallback period, or else when no reading's safe wait covers the task's cost, or else when the numbers have run out. For `change`, `pause`, `resume` and `remove`, it's a number that was never issued or has been removed, or else settings whose safe waits never cover the cost. For `complete`, it's a run that isn't the next. For `idle_until`, it's a time in the past, or after a booked start. The last two also refuse to take the clock past its last tick.
-- A task that's accepted has a reading that gets it booked in time when it's alone. One that's refused as never on time could, from any reading, pass a limit before its next run ended, even with no gap between the two.
+- A call is refused exactly when it has to be, says why, and changes nothing. For `add`, that's when the costs wouldn't fit in the fallback period, or else when no reading's safe wait covers the task's cost, or else when the numbers have run out. For `add_with_rest`, it's also when there's room but the cost and rest wouldn't fit in that period. For `change`, `pause`, `resume` and `remove`, it's a number that was never issued or has been removed, or else settings whose safe waits never cover the cost. If a task has a rest, a safe wait has to cover that too. For `complete`, it's a run that isn't the next. For `idle_until`, it's a time in the past, or after a booked start. The last two also refuse to take the clock past its last tick.
+- A task that's accepted has a reading that gets it booked in time when it's alone. One that's refused as never on time could, from any reading, pass a limit before its next run ended, even with only its rest between the two.
 - Each call adds just what happened to the report's counts of runs, bookings moved and alarms, and the last alarm is the last that was returned. The runs that the fallback rate would have made are counted exactly, from each task's first run after it's added or resumed, until it's paused or removed. So time spent paused or removed saves no runs.
 - After any calls, each task's count and last alarm in the report are just those that `complete` and `change` returned for it, and the counts add up to the overall count.
 - A call that changes the kernel, or `report`, can only panic if one of the report's 63-bit counts overflows. `complete` always ends and never allocates.
@@ -95,9 +101,10 @@ The rules that span several calls, or compare one with what could have been done
 ## What's only tested
 - Until a task is changed, paused or removed, pulling a booking earlier never causes an alarm that its first deadline would have avoided. This is compared with a search of every order, on tables of up to five tasks, and with the order of the first deadlines on about a hundred.
 - Whole sequences of calls give the same bookings, alarms and reports as a plain version of the kernel, in tests/model.tests, on up to a few dozen tasks.
+- A program that gives no rest still compiles, even if it names every field of a `Task` and every `Refusal`, and gets the answers that it did before there were rests.
 - The wording of alarms and refusals, and the demo.
 
 ## What's checked at run time
-The ranges of the numbers in a task or a run, such as `low <= high`, are checked where you build it, and a bad one panics. So does a fallback period that's out of range, or a count in the report that overflows.
+The ranges of the numbers in a task, a rest or a run, such as `low <= high`, are checked where you build it, and a bad one panics. So does a fallback period that's out of range, or a count in the report that overflows.
 
 NOTES.md has the choices that were made where the specification is silent.
