@@ -29,6 +29,7 @@ fn nearer_is_never_booked_later(
 
   spec sooner = kernel.start_asked(run, near)
   spec later = kernel.start_asked(run, far)
+  proof task.nearer_never_waits_longer(kernel.members[run.task].task, near, far)
   proof timetable.sooner_is_never_booked_later(kernel.table, sooner, later)
 
   proof_only(
