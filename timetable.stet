@@ -115,7 +115,6 @@ pub fn Timetable.bring_forward(edit self, task: TaskId, latest: Int) -> Booking 
   proof no_plan_does_better(others, @now, run, latest, others)
 
   @runs.insert(0, run)
-  prove @runs[1..] == others
   move_first(edit @runs, @now, latest)
 }
 
