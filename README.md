@@ -77,26 +77,43 @@ demo/main.stet simulates a day in a reef tank, with a reservoir that runs dry, a
 `complete` takes time in proportion to the number of active tasks. On a crowded table, we measured about 30 ns with 4 tasks, 60 ns with 64, 0.8 µs with 1,024 and 140 µs with 100,000. So does each `add`, and adding 10,000 tasks took 0.1 s in all, and 100,000 took 11 s. A change, pause, resume or removal takes up to about as long as a `complete`. A removed task keeps its small record, for the report.
 
 ## What's proved
-- Booked runs never overlap, none is in the past, and each active task has exactly one. A paused or removed task has none.
-- Every call leaves each run where it was, or moves it earlier, apart from the one that it completes or whose task it pauses or removes. A pause or removal moves no other run.
-- Runs go in the order of their deadlines, and none is pulled further than that order needs: one that was moved ends just as the next starts. If the start that a task asks for is free, it gets it, and nothing moves. That's its latest safe start, or the end of its rest if that's later.
-- No call puts a run in its task's rest, unless it's a first run or a collision pulls it there. It then ends just as another starts, and a move is counted. No call changes a task's rest.
-- With other inputs equal, a reading nearer its limit never gets a longer safe wait. Nor does `complete` give it a later booking, whatever it collides with.
-- A run with no reading asks for the shorter of the fallback period and the safe wait of its task's most recent reading, with the settings in force, whatever calls came in between, or for the end of its rest if that's later. It's never booked later than getting that reading again would have booked it, nor more than a fallback period on.
-- If a reading raises no alarm, a value that keeps to its drift bound stays within its limits until the task's next run ends, whatever calls come in between, unless one changes, pauses or removes that task. With one tick more than the safe wait, it might not.
-- If a change judges a run and raises no alarm, a value that keeps to the drift bound in force is within the new limits until the task's next run ends, unless it's changed, paused or removed again. That holds even if the value has moved, ever since its reading, at the fastest bound that the task has had in that time.
-- A change moves nothing if its task is already booked by the start that it now asks for, or has no run to judge. Otherwise the task is booked afresh, and the rules here for collisions, late runs and counting moves hold for it too.
-- `complete`, or a change that judges a run, returns an alarm exactly when that run had no reading, or the task's booking is past the safe wait. The alarm has the right task, time and cause, and `late` has the exact number of ticks.
-- A run is late only if its task's rest ends too late, or no order of the bookings could fit it without delaying one of them. If it's booked after the start that it asked for, it gets the soonest that any order allows, as a new or resumed task's first run does. A booking that was pulled earlier counts as due at its new time.
-- `complete` never raises an alarm for a reading whose safe wait is at least a fallback period. After its alarm, the task's next run starts within one fallback period of its last. After a change's alarm, or a resume, that run ends within one fallback period of the call.
-- A paused task keeps its room, alarms and most recent reading, and can always be resumed. A removed task frees its room, keeps its alarms and never comes back.
-- A call is refused exactly when it has to be, says why, and changes nothing. For `add`, that's when the costs wouldn't fit in the fallback period, or else when no reading's safe wait covers the task's cost, or else when the numbers have run out. For `add_with_rest`, it's also when there's room but the cost and rest wouldn't fit in that period. For `change`, `pause`, `resume` and `remove`, it's a number that was never issued or has been removed, or else settings whose safe waits never cover the cost. If a task has a rest, a safe wait has to cover that too. For `complete`, it's a run that isn't the next. For `idle_until`, it's a time in the past, or after a booked start. The last two also refuse to take the clock past its last tick.
-- A task that's accepted has a reading that gets it booked in time when it's alone. One that's refused as never on time could, from any reading, pass a limit before its next run ended, even with only its rest between the two.
-- Each call adds just what happened to the report's counts of runs, bookings moved and alarms, and the last alarm is the last that was returned. The runs that the fallback rate would have made are counted exactly, from each task's first run after it's added or resumed, until it's paused or removed. So time spent paused or removed saves no runs.
-- After any calls, each task's count and last alarm in the report are just those that `complete` and `change` returned for it, and the counts add up to the overall count.
-- A call that changes the kernel, or `report`, can only panic if one of the report's 63-bit counts overflows. `complete` always ends and never allocates.
+The proofs are about the kernel's own clock. They don't show that you do each run on time, or that a real value keeps to its drift bound. Nor do they say that a value is safe after an alarm, while its task is paused, or before its first reading since it was added or resumed.
 
-The rules that span several calls, or compare one with what could have been done, are in laws.stet. The proofs are about the kernel's own clock. They don't show that you do each run on time, or that a real value keeps to its drift bound.
+Safety and alarms:
+- If a reading raises no alarm, a value that keeps to its drift bound stays within its limits until the task's next run ends, unless the task is changed, paused or removed first. With one tick more than the safe wait, it might not.
+- The same holds for the new limits, if a change judges a run and raises no alarm. The value may have moved, ever since its reading, at the fastest bound that the task has had in that time.
+- With other inputs equal, a reading nearer its limit never gets a longer safe wait. Nor does `complete` give it a later booking, whatever it collides with.
+- `complete`, or a change that judges a run, returns an alarm exactly when that run had no reading, its reading is outside the limits, or the next run is booked past the safe wait. The alarm has the right task, time and cause, and `late` has the exact number of ticks.
+- A run is late only if its task's rest ends too late, or no order of the bookings could fit it without delaying one of them. A booking that was pulled earlier counts as due at its new time.
+- `complete` never raises an alarm for a reading whose safe wait is at least a fallback period.
+- After an alarm from `complete`, the task's next run starts within one fallback period of its last. After an alarm from a change, or when a paused task is resumed, its next run ends within one fallback period of the call.
+
+Bookings:
+- Booked runs never overlap, none is in the past, and each active task has exactly one. A paused or removed task has none.
+- No call makes a booking later. One only goes when it's completed, or its task is paused or removed. A pause or removal moves no other run.
+- After a reading, a task asks for its latest safe start. With no reading, it asks to wait for the fallback period, or for the safe wait of its most recent reading if that's shorter, by the settings in force. Either way, it asks for the end of its rest if that's later.
+- A run with no reading never gets a later booking than its task's most recent reading would, if it came again.
+- If the start that a task asks for is free, it gets it, and nothing moves. In a collision, runs go in the order of their deadlines, and each is pulled only until it ends as the next starts.
+- A run that's booked after the start that it asked for gets the soonest start that delays no other. So does a task's first run, after it's added or resumed.
+- Apart from a first run, only a collision can put a run in its task's rest, and that counts as a move. It can take the whole rest, and the run stays there even if the other is then dropped. No call changes the length of a task's rest.
+- A change moves nothing if its task has no run to judge, or is already booked by the start that it now asks for. Otherwise the task is booked afresh, by the rules above.
+- A paused task keeps its room, alarms and most recent reading, and can always be resumed. A removed task frees its room, keeps its alarms and never comes back.
+
+A call that's refused says why, and changes nothing. It's refused exactly in these cases, and gives the first reason that applies:
+- `add` and `add_with_rest`: the costs wouldn't fit in the fallback period, the task's own cost and rest wouldn't, it could never be on time, or the numbers have run out.
+- `change`, `pause`, `resume` and `remove`: the number was never issued or has been removed, or a change's settings could never be on time.
+- `complete`: the run isn't the next, or it would end after the clock's last tick.
+- `idle_until`: the time is in the past, after a booked start, or after the clock's last tick.
+
+"Never on time" means that no reading's safe wait covers the task's cost and rest. From any reading, such a task could pass a limit before its next run ended, even with only its rest between the two runs. A task that's accepted has a reading that gets it booked in time when it's alone.
+
+The report, and panics:
+- Each call adds just what happened to the report's counts of runs, bookings moved and alarms. The last alarm is the last that was returned.
+- Each task's count and last alarm are just those that `complete` and `change` returned for it, and the counts add up to the overall count.
+- The runs that the fallback rate would have made are counted exactly, from each task's first run after it's added or resumed, until it's paused or removed. So time spent paused or removed saves no runs.
+- Given numbers that are in range, `report` and the calls that change the kernel can only panic if one of the report's 63-bit counts overflows. `complete` always ends and never allocates.
+
+The rules that span several calls, or compare one with what could have been done, are in laws.stet.
 
 ## What's only tested
 - Until a task is changed, paused or removed, pulling a booking earlier never causes an alarm that its first deadline would have avoided. This is compared with a search of every order, on tables of up to five tasks, and with the order of the first deadlines on about a hundred.
