@@ -746,3 +746,70 @@ test "a change is refused if the task's rest would outlast every safe wait" {
   expect kernel.set_limits(0, 0, 439) fails :never_on_time
   expect kernel.set_limits(0, 0, 440) is none
 }
+
+fn per_second(amount: Reading) -> Drift { Drift { amount, per: 1000 } }
+
+// The level has read 0, and is asleep at tick 1,000.
+fn sleeping_level() -> Kernel {
+  var kernel = level_kernel()
+  expect kernel.step(0) is none and kernel.layout() == "0@49800"
+  kernel.idle_until(1000)
+  kernel
+}
+
+test "a drift that's too fast for a task's rest is accepted, and makes each run late" {
+  var kernel = sleeping_level()
+  expect kernel.set_drift(0, per_second(2500)) == Alarm { task: 0, at: 1000, cause: :late(200) }
+  expect kernel.layout() == "0@2000"
+  expect kernel.step(0) == Alarm { task: 0, at: 2200, cause: :late(200) }
+  expect kernel.layout() == "0@4000"
+  expect kernel.report().alarms == 2 and kernel.report().bookings_moved == 0
+}
+
+test "a resting task's drift is refused only if it's too fast with no rest" {
+  var kernel = sleeping_level()
+  expect kernel.set_drift(0, per_second(12_501)) fails :never_on_time
+  expect kernel.layout() == "0@49800" and kernel.report().alarms == 0
+  expect kernel.set_drift(0, per_second(12_500)) == Alarm { task: 0, at: 1000, cause: :late(1800) }
+  expect kernel.layout() == "0@2000"
+}
+
+test "limits that are too narrow for a task's rest are accepted, and can be widened again" {
+  var kernel = sleeping_level()
+  expect kernel.set_limits(0, -100, 100) == Alarm { task: 0, at: 1000, cause: :late(1200) }
+  expect kernel.layout() == "0@2000"
+  expect kernel.set_limits(0, -5000, 5000) is none and kernel.layout() == "0@2000"
+  expect kernel.step(0) is none and kernel.layout() == "0@51800"
+  expect kernel.report().alarms == 1
+}
+
+test "a paused task takes a drift that a new task with its rest would be refused for" {
+  var kernel = Kernel.new(5000)
+  expect kernel.add_with_rest(Task { ..level, drift: per_second(2500) }, 1800) fails :never_on_time
+  expect kernel.add_with_rest(level, 1800) == 0
+  expect kernel.step(0) is none
+  kernel.pause(0)
+  expect kernel.set_drift(0, per_second(2500)) is none
+  kernel.resume(0)
+  expect kernel.layout() == "0@200"
+  expect kernel.step(0) == Alarm { task: 0, at: 400, cause: :late(200) }
+  expect kernel.layout() == "0@2200"
+}
+
+test "a drift that's too fast for a task's rest brings its run forward after a missed reading" {
+  var kernel = level_kernel()
+  missed = Alarm { task: 0, at: 50_000, cause: :no_reading }
+  expect kernel.step(0) is none
+  expect kernel.step(none) == missed and kernel.layout() == "0@54800"
+  expect kernel.set_drift(0, per_second(2500)) == missed and kernel.layout() == "0@51800"
+  expect kernel.report().alarms == 2
+}
+
+test "a change that's too tight for a task's rest raises no alarm if a collision pulls it in time" {
+  var kernel = Kernel.new(100)
+  _ = kernel.add_with_rest(small_task_within(0, 200), 20)
+  _ = kernel.add(small_task_within(0, 200))
+  expect kernel.step(100) is none and kernel.step(35) is none and kernel.layout() == "1@35 0@90"
+  expect kernel.set_limits(0, 65, 135) is none and kernel.layout() == "0@25 1@35"
+  expect kernel.report().bookings_moved == 1
+}
