@@ -303,6 +303,51 @@ fn a_changed_promise_is_kept(
   proof_only(if could_reach { limits.low <= value <= limits.high })
 }
 
+// A task's last run took a reading, and news comes of other limits or another drift. Suppose that
+// some scheduler could keep up with them, as the `best` reading would stay inside for two runs in
+// a row. Then whatever the change answers, the report has a new alarm for the task, or its next run
+// ends before that drift could take the value past one of those limits.
+fn news_is_never_slept_through(
+  kernel: Kernel,
+  id: TaskId,
+  limits: Limits,
+  drift: Drift,
+  best: Reading,
+) -> ProofOnly<Bool> {
+  proved require not kernel.lacks(id)
+  proved require stays_inside(limits, drift, best, 2 * kernel.members[id].task.cost)
+  claim succeeds and result
+
+  :running(history) = kernel.members[id].phase else return proof_only(true)
+  reading = history.last_result else return proof_only(true)
+
+  var after = copy kernel
+  _ = after.change(id, limits, drift) catch _ {}
+
+  spec changed = Task { ..kernel.members[id].task, limits, drift }
+  proof task.the_wait_is_the_longest(changed, best)
+  prove changed.safe_wait(best) >= changed.cost
+  prove if limits.low <= reading <= limits.high {
+    stays_inside(limits, drift, reading, changed.safe_wait(reading) + changed.cost)
+  } by {
+    task.a_shortfall_is_never_understated(changed, reading)
+  }
+
+  spec member = after.members[id]
+  proof task.faster_never_waits_longer(member.task, member.fastest_drift, reading)
+
+  has_new_alarm = after.report().task_alarms[id].count > kernel.report().task_alarms[id].count
+  proof_only(
+    has_new_alarm or any booked in after.bookings() {
+      booked.task == id and stays_inside(limits, drift, reading, booked.end() - history.last_start)
+    }
+  )
+}
+
+spec fn stays_inside(limits: Limits, drift: Drift, reading: Int, ticks: Int) -> Bool {
+  drift.amount * ticks <= min(reading - limits.low, limits.high - reading) * drift.per
+}
+
 // A task takes a reading, and then its sensor fails. Any calls may follow that give it no other
 // reading. If its run `missed` then gets none, it's booked no later than if it had got that reading
 // again, and within a fallback period.

@@ -588,7 +588,7 @@ pub fn Kernel.change(edit self, id: TaskId, limits: Limits, drift: Drift) -> Ala
     fails :no_such_task
   } else if every reading: Reading {
     spec cost = (old @members)[id].task.cost
-    Task { limits, drift, cost }.safe_wait(reading) < cost + (old @members)[id].rest
+    Task { limits, drift, cost }.safe_wait(reading) < cost
   } {
     fails :never_on_time
   } else {

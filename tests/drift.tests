@@ -76,11 +76,14 @@ test "through changes and pauses, the drift in force never takes a promised valu
 ) {
   var rng = random.new(seed), kernel = Kernel.new(200), watches = List<Watch>()
 
-  // At the fastest drift, a rest of 13 ticks still leaves the best reading in time.
-  has_rests = each(false, true)
+  // At the fastest drift, a rest of 13 ticks still leaves the best reading in time. A task with a
+  // longer one has to be added with a slow drift, but any change to it must then be accepted.
+  longest_rest = each(0, 13, 190)
   for _ in 0..1 + rng.below(20) {
-    task = draw_task(edit rng)
-    _ = if has_rests { kernel.add_with_rest(task, rng.below(14)) } else { kernel.add(task) }
+    var task = draw_task(edit rng)
+    rest = rng.below(longest_rest + 1)
+    if rest > 13 { task.drift.amount = 1 }
+    _ = if longest_rest > 0 { kernel.add_with_rest(task, rest) } else { kernel.add(task) }
     watches.push(Watch { task })
   }
 

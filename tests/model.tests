@@ -261,7 +261,7 @@ fn Pair.idle(edit self, ticks: Int) {
 fn Pair.change(edit self, id: u32, limits: Limits, drift: Drift) {
   if @model.has_task(id) {
     task = Task { ..@model.tasks[id], limits, drift }
-    if can_be_on_time(task, @model.rests[id]) {
+    if can_be_on_time(task, rest: 0) {
       expect @kernel.change(id, limits, drift) == @model.change(id, task)
     } else {
       expect @kernel.change(id, limits, drift) fails :never_on_time
