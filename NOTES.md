@@ -12,13 +12,14 @@
 6. There is always room for the fallback rate: a task that can still wait a whole fallback period is always booked in time.
 7. The report's counts are what really happened.
 8. A run with no reading never earns a longer wait than the task's most recent reading would have with its present settings, nor longer than the fallback period.
-9. A task, or a change to one, is refused as never on time exactly when there's room for it, its rest isn't too long, and no reading could get it booked in time, even alone.
+9. A new task is refused as never on time exactly when there's room for it, its rest isn't too long, and no reading could get it booked in time, even alone. A change is never refused because of its task's rest.
 10. Each task's count and last alarm are just those returned for it, and the counts add up to the overall count.
 11. If a change judges a run and raises no alarm, a value that keeps to the drift bound in force at each moment is within the new limits until the task's next run ends, unless it's changed, paused or removed again.
 12. A change, pause, resume or removal never makes any booking later, or takes away another task's.
 13. A paused task can always be resumed, and time spent paused or removed saves no runs.
 14. Unless a collision pulls it earlier, or it's a first run, no run starts before its task's rest is over.
 15. A caller who gives no rest gets the same answers as before there were rests, about as fast, without editing their program.
+16. If a change leaves its task's next run past what the judged reading allows, it raises an alarm at once.
 
 ## Other rules
 - The fallback rate is one period for the whole kernel, within which every task can run once. It's also the fixed rate that runs are saved against.
@@ -31,7 +32,7 @@
 - The kernel reads no clock, and takes each run to happen just when it was booked. A run that the caller oversleeps raises no alarm.
 - A run with no reading asks for the shorter of the fallback period and the safe wait of its task's most recent reading, counted from this run's start, unless its rest ends later. That reading may be outside the limits, and stands through any number of missed ones, so a sensor that dies near a limit keeps its task as busy as its rest allows. A task that has never had a reading asks for the fallback period.
 - That request is booked like any other. Its alarm is one `no_reading`, whether or not it was met.
-- A task is refused as never on time if its longest safe wait, over all readings, is less than its own cost and rest. Exactly equal is accepted, and so is a wait that's merely under the fallback period. If the task also wouldn't fit in that period, the refusal is `no_fallback_room`.
+- A new task is refused as never on time if its longest safe wait, over all readings, is less than its own cost and rest. Exactly equal is accepted, and so is a wait that's merely under the fallback period. If the task also wouldn't fit in that period, the refusal is `no_fallback_room`.
 - The report gives each task's number of alarms and the last of them, as well as the overall ones. They start at 0 and none, and a good run clears neither.
 - A value exactly on a limit is within its limits, but has no safe wait, so its alarm is `late`.
 - One drift bound covers both directions, and holds whatever the task's device is doing. It's a rate, so 100 in a minute also means at most 10 in six seconds.
@@ -43,7 +44,7 @@
 - The fixed rate that runs are saved against starts with each task's first run, where that really happens, and counts only runs that would have ended. It stops at a pause or removal, keeping those, and starts again with the first run after a resume. Runs saved can be negative.
 - If a call could be refused for two reasons, and one is `end_of_time`, it gives the other.
 - A change, pause, resume or removal acts at the kernel's present time. If the number was never issued or has been removed, it's refused as `no_such_task`, before any other refusal.
-- A change gives a task new limits and a new drift bound, and keeps its cost and rest. Whether it could ever be on time goes by those settings alone, as for a new task, even while a faster bound is still in force.
+- A change gives a task new limits and a new drift bound, and keeps its cost and rest. It's refused as never on time exactly when a new task with those settings, the same cost and no rest would be, even while a faster bound is still in force. So the task may then be late on every run, with an alarm each time.
 - New limits and a faster drift bound apply at once. A slower one applies from the task's next reading. Until then the task is judged by the fastest bound that it has had since its most recent reading, through any missed readings and pauses.
 - A change judges the task's last run again. It asks for the start that it would have with these settings, counted from that run's start, and with the rest counted from that run's end. If the task is booked by then, nothing moves. Otherwise it's booked afresh, as after a run, so giving up its old booking isn't a move.
 - The change returns the alarm, if any, that the run would raise with these settings and that booking. It has the present time, and counts even if the run had already raised one, or the settings are the same as before. It can be `late` however long the safe wait is, since most or all of that may have passed.

@@ -45,7 +45,7 @@ alarm: task 0 is booked 1,000 ticks too late
 | `add_with_rest(task, rest)` | Adds a task that asks to be left alone for `rest` ticks after each run. It fails as `add` does, counting the rest with the cost for `never_on_time`. If there's room, but the task's cost and rest add up to more than the fallback period, it fails first with `RestTooLong`, which is a type of its own and not a `Refusal`. |
 | `next()`, `bookings()` | Return the next run, or all of them in order. |
 | `complete(run, reading)` | Records the next run, and books its task again. Pass `none` if the sensor failed. It returns an alarm if the new run is `late`, the value is `outside_limits`, or there's `no_reading`. |
-| `change(id, limits, drift)` | Gives a task new settings, and judges its last run again. It may bring the task's booking forward, and returns the alarm, if any, that the run would now raise. The task keeps its cost and rest, and it fails with `never_on_time` as a new task would. |
+| `change(id, limits, drift)` | Gives a task new settings, and judges its last run again. It may bring the task's booking forward, and returns the alarm, if any, that the run would now raise. The task keeps its cost and rest, but it fails with `never_on_time` only where a new task with no rest would. |
 | `pause(id)`, `resume(id)` | Drop a task's booking, or book it again like a new task's first run. A paused task keeps its room in the fallback period. Repeating either changes nothing. |
 | `remove(id)` | Pauses a task for good, and frees its room. Its number is never given again, and its alarms stay in the report. |
 | `now()`, `idle_until(time)` | Read the kernel's clock, or move it on between runs, as before a later `add`, a change or a report. |
@@ -62,9 +62,11 @@ The value still drifts while its task rests. If a rest outlasts the safe wait, t
 
 New limits apply at once, and so does a faster drift bound. A slower one applies from the task's next reading, and until then the task is judged by the fastest that it has had since its most recent one. A change counts the wait from the start of the last run, so it can be `late` at once, and it never makes a booking later. A task that's paused, or hasn't run since it was added or resumed, just takes the settings.
 
+A change is never refused because of its task's rest. The task keeps that rest, so it may then be late on every run, with an alarm each time. **A change that's refused changes nothing, and raises no alarm. The old booking stands, and is only safe if the old settings are still true.** If they aren't, it's up to you to make the device safe.
+
 Nothing watches a paused task's value, so leave its device safe first. Its fixed rate stops too, and starts again with its first run after resuming. A booking that was pulled earlier for a task stays there when that task is paused, removed or changed, even where the freed room would have avoided an alarm.
 
-Being accepted only means that a task could be on time alone, with its best reading. If its longest safe wait is under the fallback period, the room that's kept isn't enough for it, and other tasks may make it late on every run. And nothing is promised for any task before its first reading, or its first since it was resumed. Its first run may wait for nearly a fallback period, and raises no alarm, even if the value could pass a limit in that time.
+Being accepted only means that a new task could be on time alone, with its best reading. If its longest safe wait is under the fallback period, the room that's kept isn't enough for it, and other tasks may make it late on every run. And nothing is promised for any task before its first reading, or its first since it was resumed. Its first run may wait for nearly a fallback period, and raises no alarm, even if the value could pass a limit in that time.
 
 The kernel reads no clock, so it's up to you to do each run between its `start` and `end()`, and it can't tell if you miss one. To add, change, pause, resume or remove a task later, do it between runs: call `idle_until` first, and ask for `next()` again afterward, since it may have changed. Count any delay in waking up as part of the task's cost, and narrow the limits by the sensor's error. Readings are 32-bit, costs, rests and periods are under 2^31 ticks, and the clock stops at 2^62.
 
@@ -82,6 +84,7 @@ The proofs are about the kernel's own clock. They don't show that you do each ru
 Safety and alarms:
 - If a reading raises no alarm, a value that keeps to its drift bound stays within its limits until the task's next run ends, unless the task is changed, paused or removed first. With one tick more than the safe wait, it might not.
 - The same holds for the new limits, if a change judges a run and raises no alarm. The value may have moved, ever since its reading, at the fastest bound that the task has had in that time.
+- A change that leaves the next run past what the last run's reading allows always raises an alarm, unless it's refused because no scheduler could keep up with its settings, even with no rest.
 - With other inputs equal, a reading nearer its limit never gets a longer safe wait. Nor does `complete` give it a later booking, whatever it collides with.
 - `complete`, or a change that judges a run, returns an alarm exactly when that run had no reading, its reading is outside the limits, or the next run is booked past the safe wait. The alarm has the right task, time and cause, and `late` has the exact number of ticks.
 - A run is late only if its task's rest ends too late, or no order of the bookings could fit it without delaying one of them. A booking that was pulled earlier counts as due at its new time.
@@ -101,11 +104,11 @@ Bookings:
 
 A call that's refused says why, and changes nothing. It's refused exactly in these cases, and gives the first reason that applies:
 - `add` and `add_with_rest`: the costs wouldn't fit in the fallback period, the task's own cost and rest wouldn't, it could never be on time, or the numbers have run out.
-- `change`, `pause`, `resume` and `remove`: the number was never issued or has been removed, or a change's settings could never be on time.
+- `change`, `pause`, `resume` and `remove`: the number was never issued or has been removed, or a change's settings could never be on time, even with no rest.
 - `complete`: the run isn't the next, or it would end after the clock's last tick.
 - `idle_until`: the time is in the past, after a booked start, or after the clock's last tick.
 
-"Never on time" means that no reading's safe wait covers the task's cost and rest. From any reading, such a task could pass a limit before its next run ended, even with only its rest between the two runs. A task that's accepted has a reading that gets it booked in time when it's alone.
+"Never on time" means that no reading's safe wait covers a new task's cost and rest, or a changed task's cost alone. From any reading, such a task could pass a limit before its next run ended, even with only that rest, or nothing, between the two runs. A new task that's accepted has a reading that gets it booked in time when it's alone.
 
 The report, and panics:
 - Each call adds just what happened to the report's counts of runs, bookings moved and alarms. The last alarm is the last that was returned.

@@ -583,6 +583,9 @@ fn alarm_cause(limits: Limits, reading: Reading?, ticks_late: Int) -> Cause? {
 // with these settings and its rest, it's booked afresh. The result is the alarm, if any, that the
 // run would raise with that booking. A task that's paused, or hasn't run since it was added or
 // resumed, just takes the settings.
+//
+// The task's rest is no reason to refuse them, even if it makes every run late. A refusal leaves
+// the old booking, which is only safe if the old settings are still true.
 pub fn Kernel.change(edit self, id: TaskId, limits: Limits, drift: Drift) -> Alarm? fails Refusal {
   claim if (old self).lacks(id) {
     fails :no_such_task
@@ -672,7 +675,7 @@ pub fn Kernel.change(edit self, id: TaskId, limits: Limits, drift: Drift) -> Ala
 
   edit member = @members[id]
   changed = Task { limits, drift, cost: member.task.cost }
-  if not changed.can_be_on_time(member.rest) { fail :never_on_time }
+  if not changed.can_be_on_time() { fail :never_on_time }
 
   member.task = changed
   if drift.is_faster_than(member.fastest_drift) { member.fastest_drift = drift }

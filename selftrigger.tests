@@ -740,11 +740,15 @@ test "a change leaves a booking that was pulled into its rest, and judges it the
   expect kernel.layout() == "0@25" and kernel.report().bookings_moved == 1
 }
 
-test "a change is refused if the task's rest would outlast every safe wait" {
+test "a change is refused just when a new task with no rest would be" {
   var kernel = level_kernel()
   if each(false, true) { kernel.pause(0) }
-  expect kernel.set_limits(0, 0, 439) fails :never_on_time
-  expect kernel.set_limits(0, 0, 440) is none
+  expect kernel.set_limits(0, 0, 79) fails :never_on_time
+  expect kernel.add(Task { ..level, limits: Limits { low: 0, high: 79 } }) fails :never_on_time
+
+  high = each(i32(80), 439, 440)
+  expect kernel.set_limits(0, 0, high) is none
+  expect kernel.add(Task { ..level, limits: Limits { low: 0, high } }) == 1
 }
 
 fn per_second(amount: Reading) -> Drift { Drift { amount, per: 1000 } }
