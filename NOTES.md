@@ -6,7 +6,7 @@
 ## Rules that must always hold
 1. Booked runs never overlap.
 2. Resolving a collision only ever moves a run earlier, no further than the order of deadlines needs, and never into the past. It costs no task its booking.
-3. With other inputs equal, a reading nearer its limit never earns a longer wait.
+3. With other inputs equal, a reading nearer its limit never earns a longer wait, whether after its run or after a change. The other tasks' bookings count among those inputs. A change never asks for a later start for the nearer reading. But by rule 12, if the farther reading was already booked earlier, it may stay there.
 4. A run that can't be booked in time raises an alarm immediately. One that can be, after its task's rest and in any order that delays no other booking, raises none, unless its task had no reading.
 5. Unless there was an alarm, a value that keeps to its drift bound is still within its limits when its next run ends, unless its task is changed, paused or removed first.
 6. There is always room for the fallback rate: a task that can still wait a whole fallback period is always booked in time.

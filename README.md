@@ -62,6 +62,10 @@ The value still drifts while its task rests. If a rest outlasts the safe wait, t
 
 New limits apply at once, and so does a faster drift bound. A slower one applies from the task's next reading, and until then the task is judged by the fastest that it has had since its most recent one. A change counts the wait from the start of the last run, so it can be `late` at once, and it never makes a booking later. A task that's paused, or hasn't run since it was added or resumed, just takes the settings.
 
+When a change judges a run again, a nearer reading never asks for a later start. It can still end up booked later than a farther reading would have been, but only in these two ways, and neither hides an alarm:
+- The other bookings differ, as when the farther reading's old booking pulled another run, and now has to go ahead of it.
+- The farther reading was already booked earlier, and stays there since no booking goes later. That can follow the first case, or new limits that swap which reading is the nearer.
+
 A change is never refused because of its task's rest. The task keeps that rest, so it may then be late on every run, with an alarm each time. **A change that's refused changes nothing, and raises no alarm. The old booking stands, and is only safe if the old settings are still true.** If they aren't, it's up to you to make the device safe.
 
 Nothing watches a paused task's value, so leave its device safe first. Its fixed rate stops too, and starts again with its first run after resuming. A booking that was pulled earlier for a task stays there when that task is paused, removed or changed, even where the freed room would have avoided an alarm.
@@ -86,6 +90,7 @@ Safety and alarms:
 - The same holds for the new limits, if a change judges a run and raises no alarm. The value may have moved, ever since its reading, at the fastest bound that the task has had in that time.
 - A change that leaves the next run past what the last run's reading allows always raises an alarm, unless it's refused because no scheduler could keep up with its settings, even with no rest.
 - With other inputs equal, a reading nearer its limit never gets a longer safe wait. Nor does `complete` give it a later booking, whatever it collides with.
+- When a change judges a run again, a reading nearer the new limits never asks for a later start, even if it stands in for a missed one. With the same other bookings it isn't booked later either, unless the farther reading was already booked earlier and stays there.
 - `complete`, or a change that judges a run, returns an alarm exactly when that run had no reading, its reading is outside the limits, or the next run is booked past the safe wait. The alarm has the right task, time and cause, and `late` has the exact number of ticks.
 - A run is late only if its task's rest ends too late, or no order of the bookings could fit it without delaying one of them. A booking that was pulled earlier counts as due at its new time.
 - `complete` never raises an alarm for a reading whose safe wait is at least a fallback period.
@@ -120,6 +125,7 @@ The rules that span several calls, or compare one with what could have been done
 
 ## What's only tested
 - Until a task is changed, paused or removed, pulling a booking earlier never causes an alarm that its first deadline would have avoided. This is compared with a search of every order, on tables of up to five tasks, and with the order of the first deadlines on about a hundred.
+- A nearer reading stays booked no later than a farther one through a series of changes, sleeps and other tasks' runs, so long as the other bookings stay the same and it stays the nearer. This is tried on up to six tasks.
 - Whole sequences of calls give the same bookings, alarms and reports as a plain version of the kernel, in tests/model.tests, on up to a few dozen tasks.
 - A program that gives no rest still compiles, even if it names every field of a `Task` and every `Refusal`, and gets the answers that it did before there were rests.
 - The wording of alarms and refusals, and the demo.

@@ -43,6 +43,93 @@ fn nearer_is_never_booked_later(
   )
 }
 
+// The same change judges a task's last run in two kernels, and its reading is nearer the new limits
+// in one. That one never asks for the later start. With the same other bookings it never gets the
+// later one either, unless the farther reading was already booked earlier and just stays there.
+fn nearer_is_never_changed_to_later(
+  near: Kernel,
+  far: Kernel,
+  id: TaskId,
+  near_reading: Reading,
+  far_reading: Reading,
+  limits: Limits,
+  drift: Drift,
+) -> ProofOnly<Bool> {
+  proved require near.now() == far.now() and near.fallback_period == far.fallback_period
+  proved require id < near.members.size and id < far.members.size
+  proved require are_alike_but_for_readings(near.members[id], far.members[id])
+  proved require near.members[id].judged_reading() == near_reading
+  proved require far.members[id].judged_reading() == far_reading
+  proved require limits.is_nearer(near_reading, far_reading)
+  claim succeeds and result
+
+  var after_near = copy near, after_far = copy far
+  _ = after_near.change(id, limits, drift) catch _ { return proof_only(true) }
+  _ = after_far.change(id, limits, drift)
+  :running(near_history) = after_near.members[id].phase else return proof_only(false)
+  :running(far_history) = after_far.members[id].phase else return proof_only(false)
+
+  spec sooner = after_near.start_asked_again(id, near_history)
+  spec later = after_far.start_asked_again(id, far_history)
+  spec has_same_others = runs_except(near.bookings(), id) == runs_except(far.bookings(), id)
+  spec far_was = far.table.start_of(id)
+  spec in_force = after_near.members[id].settings_in_force()
+  proof task.nearer_never_waits_longer(in_force, near_reading, far_reading)
+
+  prove sooner <= later
+  spec near_was = near.table.start_of(id)
+  spec near_lands = if near_was <= sooner {
+    near_was
+  } else {
+    near.table.start_if_brought_forward(id, sooner)
+  }
+
+  spec far_lands = if far_was <= later {
+    far_was
+  } else {
+    far.table.start_if_brought_forward(id, later)
+  }
+
+  prove every booked in after_near.bookings() {
+    if booked.task == id { booked.start == near_lands and booked.start <= near_was }
+  }
+
+  prove every booked in after_far.bookings() {
+    if booked.task == id { booked.start == far_lands }
+  }
+
+  prove if has_same_others and later < far_was { near_lands <= far_lands } by {
+    timetable.sooner_is_never_brought_forward_later(near.table, far.table, id, sooner, later)
+  }
+
+  proof_only(
+    sooner <= later and every for_near in after_near.bookings() {
+      every for_far in after_far.bookings() {
+        if has_same_others and for_near.task == id and for_far.task == id {
+          for_near.start <= for_far.start
+            or (far_was < near.table.start_of(id) and for_far.start == far_was)
+        }
+      }
+    }
+  )
+}
+
+// The reading that a change goes by: the last run's, or the most recent one if that got none.
+spec fn Member.judged_reading(self) -> Reading? {
+  if @phase is :running(history) { history.last_result else @last_reading } else { none }
+}
+
+// They have the same settings and last ran at the same tick. Both got a reading then, or neither.
+spec fn are_alike_but_for_readings(near: Member, far: Member) -> Bool {
+  near.task == far.task
+    and near.fastest_drift == far.fastest_drift
+    and near.rest == far.rest
+    and near.phase is :running(near_history)
+    and far.phase is :running(far_history)
+    and near_history.last_start == far_history.last_start
+    and (near_history.last_result is none) == (far_history.last_result is none)
+}
+
 // Take any way of booking the task again, at `start`, with the other runs in any order but none of
 // them later. If that and the end of the rest would both be in time, so is the kernel's booking,
 // and a reading raises no alarm. If it's after the start that the task asks for, the kernel's is no

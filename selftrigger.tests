@@ -817,3 +817,37 @@ test "a change that's too tight for a task's rest raises no alarm if a collision
   expect kernel.set_limits(0, 65, 135) is none and kernel.layout() == "0@25 1@35"
   expect kernel.report().bookings_moved == 1
 }
+
+// Task 1 is changed after each task has had a reading.
+fn changed_pair(first: Reading, second: Reading) -> Kernel {
+  var kernel = Kernel.new(120)
+  for cost in [30, 20] { _ = kernel.add(Task { ..small_task_within(0, 1000), cost }) }
+  expect kernel.step(first) is none and kernel.step(second) is none
+  expect kernel.set_limits(1, 30, 1000) is none
+  kernel
+}
+
+test "after a change, a nearer reading can be booked later if another booking differs" {
+  expect changed_pair(235, 195).layout() == "1@175 0@205"
+  expect changed_pair(235, 205).layout() == "1@165 0@185"
+}
+
+test "after a change, a nearer reading is booked sooner if the other booking is the same" {
+  expect changed_pair(500, 195).layout() == "1@175 0@470"
+  expect changed_pair(500, 205).layout() == "1@185 0@470"
+}
+
+test "a farther reading keeps its earlier booking, even once the task that caused it is gone" {
+  (reading, start) = each((i32(195), 175), (i32(205), 165))
+  var kernel = changed_pair(235, reading)
+  kernel.remove(0)
+  expect kernel.set_limits(1, 30, 1000) is none and kernel.layout() == "1@{start}"
+}
+
+test "a reading that new limits make the farther keeps its earlier booking" {
+  (reading, start) = each((i32(100), 90), (i32(800), 190))
+  var kernel = Kernel.new(100)
+  _ = kernel.add(small_task_within(0, 1000))
+  expect kernel.step(reading) is none
+  expect kernel.set_limits(0, -1000, 1000) is none and kernel.layout() == "0@{start}"
+}

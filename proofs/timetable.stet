@@ -22,6 +22,26 @@ pub proof fn no_plan_does_better(others: [Run], now: Tick, new: Run, latest: Int
   }
 }
 
+// Two tables differ only in when one task starts. If the second brings it forward to `later`, it
+// lands no earlier than the first would for a sooner start, or has it already by then.
+pub proof fn sooner_is_never_brought_forward_later(
+  first: Timetable,
+  second: Timetable,
+  task: TaskId,
+  sooner: Int,
+  later: Int,
+) {
+  require is_booked(first.runs, task) and is_booked(second.runs, task)
+  require first.now == second.now and first.load == second.load
+  require runs_except(first.runs, task) == runs_except(second.runs, task)
+  require sooner <= later <= max_start
+
+  spec landing = second.start_if_brought_forward(task, later)
+
+  claim first.start_if_brought_forward(task, sooner) <= landing
+  claim if first.start_of(task) <= later { first.start_of(task) <= landing }
+}
+
 proof fn plan_fits(plan: [Run], others: [Run], new: Run, now: Int, count: Int, deadline: Int) {
   require is_plan(plan, others, new, now) and 0 <= count <= others.size
   require new.end() <= deadline and every i in 0..count { others[i].end() <= deadline }
