@@ -1,7 +1,7 @@
 # Notes
 
 ## Open questions
-- Should a rest give way to a value that's still within its limits, but can't safely wait that long? For now it doesn't, as the ticket says. The run is booked after the rest and raises `late`, so the value may pass a limit, but never silently. Giving way would also break rule 3, since a reading past the limit would then wait longer than one just inside it.
+None.
 
 ## Rules that must always hold
 1. Booked runs never overlap.
@@ -26,6 +26,8 @@
 - A task that's late or outside its limits asks to run again as soon as its rest is over. If there's no room by then, it gets the soonest start that delays no other run. So one that stays outside runs, and raises an alarm, as often as its rest and the table allow.
 - A task's rest is given when it's added, is from 0 to 2^31 - 1 ticks, and never changes. It's 0 if none is given.
 - After each run, with or without a reading, a task asks for the later of two starts: the one that its wait gives, and the end of that run plus its rest. A collision can pull that earlier, even into the rest, which counts as a move.
+- A collision never delays a run to keep its rest, and can cut every rest short. So a rest is no cap on how often a task runs.
+- A rest doesn't give way to a shorter safe wait, so the value may pass a limit, but never silently.
 - A rest doesn't change what's safe. `late` is counted from the latest safe start to the booking, so a rest that outlasts the safe wait raises it, unless a collision pulls the new run back in time.
 - A rest takes no room in the fallback period, but a task's own cost and rest have to fit in it. Exactly equal is allowed. That refusal comes after `no_fallback_room`, and before any other.
 - A rest is given by `add_with_rest`, and refused as `RestTooLong`. It isn't a field of `Task` or a case of `Refusal`, since either would stop some callers' programs from compiling.
@@ -33,6 +35,7 @@
 - A run with no reading asks for the shorter of the fallback period and the safe wait of its task's most recent reading, counted from this run's start, unless its rest ends later. That reading may be outside the limits, and stands through any number of missed ones, so a sensor that dies near a limit keeps its task as busy as its rest allows. A task that has never had a reading asks for the fallback period.
 - That request is booked like any other. Its alarm is one `no_reading`, whether or not it was met.
 - A new task is refused as never on time if its longest safe wait, over all readings, is less than its own cost and rest. Exactly equal is accepted, and so is a wait that's merely under the fallback period. If the task also wouldn't fit in that period, the refusal is `no_fallback_room`.
+- Each task is accepted on its own, so tasks that are each accepted may be late together, even on every run.
 - The report gives each task's number of alarms and the last of them, as well as the overall ones. They start at 0 and none, and a good run clears neither.
 - A value exactly on a limit is within its limits, but has no safe wait, so its alarm is `late`.
 - One drift bound covers both directions, and holds whatever the task's device is doing. It's a rate, so 100 in a minute also means at most 10 in six seconds.
@@ -50,6 +53,6 @@
 - The change returns the alarm, if any, that the run would raise with these settings and that booking. It has the present time, and counts even if the run had already raised one, or the settings are the same as before. It can be `late` however long the safe wait is, since most or all of that may have passed.
 - A task that's paused, or hasn't run since it was added or resumed, just takes a change's settings, with no move or alarm.
 - A pause drops the task's booking and ends its promise, and moves nothing. The task keeps its number, its alarms, its most recent reading and its room in the fallback period. Pausing a paused task, or resuming an active one, succeeds and changes nothing.
-- A removal is a pause for good, of an active or a paused task, and frees its room. Its number is never given again, and its alarms stay in the report.
+- A removal is a pause for good, of an active or a paused task, and frees its room. Its number is never given again, and it stays in the report, with its alarms, for as long as the kernel lasts.
 - Numbers are 32-bit, so after 2^32 tasks `add` is refused as `out_of_numbers`, if nothing else refuses it.
 - The report says whether each task is active, paused or removed.

@@ -54,7 +54,9 @@ alarm: task 0 is booked 1,000 ticks too late
 
 A task is booked again even after an alarm. If it's late or outside its limits, that's as soon as it can run, after any rest, without delaying another. With no reading, it asks for the safe wait of its most recent one, counted from this run's start, or for the fallback period if that's shorter or it has never had a reading. So a sensor that dies near a limit, or past it, keeps its task busy, unless it has a rest. That wait keeps watch but promises nothing, since the value may have drifted since it was read.
 
-A rest stops a task in trouble from taking the whole processor. After each run, with or without a reading, the task asks for the end of its rest if that's later than the start it would otherwise ask for. A change counts the rest from the end of the last run. A collision can still pull a run into its rest, which counts as a move, and a first run doesn't wait for one. Other tasks can run meanwhile, so a rest takes no room in the fallback period.
+A rest lets a task in trouble ask for less of the processor. After each run, with or without a reading, the task asks for the end of its rest if that's later than the start it would otherwise ask for. A change counts the rest from the end of the last run. A collision can still pull a run into its rest, which counts as a move, and a first run doesn't wait for one. Other tasks can run meanwhile, so a rest takes no room in the fallback period.
+
+**A rest is no cap on how often a task runs, and can't protect a pump.** A collision never delays a run to keep its rest, and can cut every rest short, even to nothing. If a device needs time off, enforce that in the task's own code.
 
 The value still drifts while its task rests. If a rest outlasts the safe wait, the rest wins and the alarm is `late`, counted from the latest safe start. So a task with a rest raises alarms further from its limits, and its value may pass one before the next run.
 

@@ -1,4 +1,5 @@
 # Reviews
+The owner has decided gaps 1 to 10 below, and NOTES.md has the rules. Gap 8 was a bug, and is fixed. The rest stay as built.
 
 ## 2027-01-09, after rests were added (645aeda)
 No bug was found.
