@@ -412,12 +412,9 @@ fn news_is_never_slept_through(
   _ = after.change(id, limits, drift) catch _ {}
 
   spec changed = Task { ..kernel.members[id].task, limits, drift }
-  proof task.the_wait_is_the_longest(changed, best)
   prove changed.safe_wait(best) >= changed.cost
   prove if limits.low <= reading <= limits.high {
     stays_inside(limits, drift, reading, changed.safe_wait(reading) + changed.cost)
-  } by {
-    task.a_shortfall_is_never_understated(changed, reading)
   }
 
   spec member = after.members[id]
