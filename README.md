@@ -90,7 +90,7 @@ The proofs are about the kernel's own clock. They don't show that you do each ru
 Safety and alarms:
 - If a reading raises no alarm, a value that keeps to its drift bound stays within its limits until the task's next run ends, unless the task is changed, paused or removed first. With one tick more than the safe wait, it might not.
 - The same holds for the new limits, if a change judges a run and raises no alarm. The value may have moved, ever since its reading, at the fastest bound that the task has had in that time.
-- A change that leaves the next run past what the last run's reading allows always raises an alarm, unless it's refused because no scheduler could keep up with its settings, even with no rest.
+- If a task has a run to judge, a change that leaves its next run past what that run's reading allows always raises an alarm. The one exception is a change that's refused because no scheduler could keep up with its settings, even with no rest.
 - With other inputs equal, a reading nearer its limit never gets a longer safe wait. Nor does `complete` give it a later booking, whatever it collides with.
 - When a change judges a run again, a reading nearer the new limits never asks for a later start, even if it stands in for a missed one. With the same other bookings it isn't booked later either, unless the farther reading was already booked earlier and stays there.
 - `complete`, or a change that judges a run, returns an alarm exactly when that run had no reading, its reading is outside the limits, or the next run is booked past the safe wait. The alarm has the right task, time and cause, and `late` has the exact number of ticks.

@@ -71,13 +71,13 @@ fn nearer_is_never_changed_to_later(
 
   spec sooner = after_near.start_asked_again(id, near_history)
   spec later = after_far.start_asked_again(id, far_history)
-  spec has_same_others = runs_except(near.bookings(), id) == runs_except(far.bookings(), id)
-  spec far_was = far.table.start_of(id)
   spec in_force = after_near.members[id].settings_in_force()
   proof task.nearer_never_waits_longer(in_force, near_reading, far_reading)
-
   prove sooner <= later
+
+  // Each run stays where it was, or is brought forward.
   spec near_was = near.table.start_of(id)
+  spec far_was = far.table.start_of(id)
   spec near_lands = if near_was <= sooner {
     near_was
   } else {
@@ -98,6 +98,7 @@ fn nearer_is_never_changed_to_later(
     if booked.task == id { booked.start == far_lands }
   }
 
+  spec has_same_others = runs_except(near.bookings(), id) == runs_except(far.bookings(), id)
   prove if has_same_others and later < far_was { near_lands <= far_lands } by {
     timetable.sooner_is_never_brought_forward_later(near.table, far.table, id, sooner, later)
   }
@@ -106,8 +107,7 @@ fn nearer_is_never_changed_to_later(
     sooner <= later and every for_near in after_near.bookings() {
       every for_far in after_far.bookings() {
         if has_same_others and for_near.task == id and for_far.task == id {
-          for_near.start <= for_far.start
-            or (far_was < near.table.start_of(id) and for_far.start == far_was)
+          for_near.start <= for_far.start or (far_was < near_was and for_far.start == far_was)
         }
       }
     }
