@@ -6,20 +6,16 @@ None.
 ## Rules that must always hold
 1. Booked runs never overlap.
 2. Resolving a collision only ever moves a run earlier, no further than the order of deadlines needs, and never into the past. It costs no task its booking.
-3. With other inputs equal, a reading nearer its limit never earns a longer wait, whether after its run or after a change. The other tasks' bookings count among those inputs. A change never asks for a later start for the nearer reading. But by rule 12, if the farther reading was already booked earlier, it may stay there.
-4. A run that can't be booked in time raises an alarm immediately. One that can be, after its task's rest and in any order that delays no other booking, raises none, unless its task had no reading.
-5. Unless there was an alarm, a value that keeps to its drift bound is still within its limits when its next run ends, unless its task is changed, paused or removed first.
+3. With other inputs equal, a reading nearer its limit never earns a longer wait, whether after its run or after a change. The other tasks' bookings count among those inputs. A change never asks for a later start for the nearer reading. But by rule 10, if the farther reading was already booked earlier, it may stay there.
+4. If a run or a change leaves its task's next run past what the judged reading allows, it raises an alarm immediately. A run that can be booked in time, after its task's rest and in any order that delays no other booking, raises none, unless its task had no reading.
+5. If a run is judged, when it's completed or by a change, and there's no alarm, then a value that keeps to the drift bound in force at each moment is within its limits until the task's next run ends, unless the task is changed, paused or removed first.
 6. There is always room for the fallback rate: a task that can still wait a whole fallback period is always booked in time.
-7. The report's counts are what really happened.
+7. The report's counts are what really happened. Each task's count and last alarm are just those returned for it, and the counts add up to the overall count.
 8. A run with no reading never earns a longer wait than the task's most recent reading would have with its present settings, nor longer than the fallback period.
 9. A new task is refused as never on time exactly when there's room for it, its rest isn't too long, and no reading could get it booked in time, even alone. A change is never refused because of its task's rest.
-10. Each task's count and last alarm are just those returned for it, and the counts add up to the overall count.
-11. If a change judges a run and raises no alarm, a value that keeps to the drift bound in force at each moment is within the new limits until the task's next run ends, unless it's changed, paused or removed again.
-12. A change, pause, resume or removal never makes any booking later, or takes away another task's.
-13. A paused task can always be resumed, and time spent paused or removed saves no runs.
-14. Unless a collision pulls it earlier, or it's a first run, no run starts before its task's rest is over.
-15. A caller who gives no rest gets the same answers as before there were rests, about as fast, without editing their program.
-16. If a change leaves its task's next run past what the judged reading allows, it raises an alarm at once.
+10. A change, pause, resume or removal never makes any booking later, or takes away another task's.
+11. A paused task can always be resumed, and time spent paused or removed saves no runs.
+12. Unless a collision pulls it earlier, or it's a first run, no run starts before its task's rest is over.
 
 ## Other rules
 - The fallback rate is one period for the whole kernel, within which every task can run once. It's also the fixed rate that runs are saved against.
