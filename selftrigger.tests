@@ -851,3 +851,86 @@ test "a reading that new limits make the farther keeps its earlier booking" {
   expect kernel.step(reading) is none
   expect kernel.set_limits(0, -1000, 1000) is none and kernel.layout() == "0@{start}"
 }
+
+test "a rest of 0 gives the same answers and report as no rest" {
+  var plain = Kernel.new(5000), rested = Kernel.new(5000)
+  expect plain.add(level) == 0 and rested.add_with_rest(level, 0) == 0
+  expect plain.step(4950) is none and plain.layout() == "0@300"
+  expect rested.step(4950) is none and rested.layout() == "0@300"
+
+  outside = Alarm { task: 0, at: 500, cause: :outside_limits }
+  expect plain.step(5001) == outside and plain.layout() == "0@500"
+  expect rested.step(5001) == outside and rested.layout() == "0@500"
+
+  narrow = Task { ..level, limits: Limits { low: 0, high: 79 } }
+  expect plain.add(narrow) fails :never_on_time
+  expect rested.add_with_rest(narrow, 0) fails :never_on_time
+
+  costly = Task { ..level, cost: 4801 }
+  expect plain.add(costly) fails :no_fallback_room
+  expect rested.add_with_rest(costly, 0) fails :no_fallback_room
+  expect plain.report() == rested.report()
+}
+
+test "a resumed task's first run can wait past its last reading's safe wait, with no alarm" {
+  var kernel = Kernel.new(5000)
+  _ = kernel.add(level)
+  expect kernel.step(4950) is none and kernel.now() == 200
+  kernel.pause(0)
+  expect kernel.add(Task { ..level, cost: 4800 }) == 1 and kernel.layout() == "1@200"
+  kernel.resume(0)
+  expect kernel.layout() == "1@200 0@5000"
+  expect kernel.set_limits(0, -5000, 4000) is none and kernel.layout() == "1@200 0@5000"
+  expect kernel.report().alarms == 0 and kernel.report().bookings_moved == 0
+}
+
+test "an overslept run is taken to have happened when it was booked, with no alarm" {
+  var kernel = Kernel.new(5000)
+  _ = kernel.add(level)
+  expect kernel.step(4900) is none and kernel.layout() == "0@800"
+  expect kernel.idle_until(60_000) fails :run_is_due
+  expect kernel.step(0) is none
+  expect kernel.now() == 1000 and kernel.layout() == "0@50600" and kernel.report().alarms == 0
+}
+
+test "two tasks that are each accepted can be late together on every run" {
+  var kernel = Kernel.new(5000)
+  task = Task { ..small_task, drift: Drift { amount: 1, per: 10 }, cost: 200 }
+  expect kernel.add(task) == 0 and kernel.add(task) == 1
+  expect kernel.step(50) == Alarm { task: 0, at: 200, cause: :late(100) }
+  expect kernel.step(50) == Alarm { task: 1, at: 400, cause: :late(100) }
+  expect kernel.step(50) == Alarm { task: 0, at: 600, cause: :late(100) }
+  expect kernel.step(50) == Alarm { task: 1, at: 800, cause: :late(100) }
+  expect kernel.layout() == "0@800 1@1000" and kernel.report().bookings_moved == 0
+}
+
+test "a collision can take a whole rest" {
+  var kernel = Kernel.new(5000)
+  _ = kernel.add(Task { ..level, cost: 2000 })
+  _ = kernel.add_with_rest(level, 1800)
+  expect kernel.step(4560) is none and kernel.layout() == "1@2000 0@2400"
+  expect kernel.step(-5001) == Alarm { task: 1, at: 2200, cause: :outside_limits }
+  expect kernel.layout() == "1@2200 0@2400" and kernel.report().bookings_moved == 1
+}
+
+test "a change leaves a task that has never had a reading at the fallback rate" {
+  var kernel = level_kernel()
+  expect kernel.step(none) == Alarm { task: 0, at: 200, cause: :no_reading }
+  expect kernel.layout() == "0@5000"
+  kernel.idle_until(1000)
+  expect kernel.set_limits(0, -100, 100) == Alarm { task: 0, at: 1000, cause: :no_reading }
+  expect kernel.layout() == "0@5000" and kernel.report().alarms == 2
+  expect kernel.step(none) == Alarm { task: 0, at: 5200, cause: :no_reading }
+  expect kernel.layout() == "0@10000"
+}
+
+test "a faster drift that's taken back at once stays in force until the next reading" {
+  var kernel = sleeping_level()
+  late = Alarm { task: 0, at: 1000, cause: :late(200) }
+  expect kernel.set_drift(0, per_second(2500)) == late and kernel.layout() == "0@2000"
+  expect kernel.set_drift(0, per_second(100)) == late and kernel.layout() == "0@2000"
+  expect kernel.step(none) == Alarm { task: 0, at: 2200, cause: :no_reading }
+  expect kernel.layout() == "0@4000"
+  expect kernel.step(0) is none and kernel.layout() == "0@53800"
+  expect kernel.report().alarms == 3
+}
