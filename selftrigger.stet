@@ -675,7 +675,9 @@ pub fn Kernel.change(edit self, id: TaskId, limits: Limits, drift: Drift) -> Ala
 
   edit member = @members[id]
   changed = Task { limits, drift, cost: member.task.cost }
-  if not changed.can_be_on_time() { fail :never_on_time }
+
+  // The rest is left out, or news of a faster drift could be refused and then slept through.
+  if not changed.can_be_on_time(rest: 0) { fail :never_on_time }
 
   member.task = changed
   if drift.is_faster_than(member.fastest_drift) { member.fastest_drift = drift }

@@ -3,6 +3,9 @@
 //
 // A booked run may be pulled earlier but never pushed later, so its end is its deadline. Runs that
 // are kept in order of deadline fit whenever any order would, so no other order is ever tried.
+//
+// `asked` is the start that a task asks for, including any rest. It may be in the past, and the
+// table doesn't know whether it's safe.
 
 part proofs/timetable
 
@@ -40,7 +43,7 @@ pub type Timetable {
 pub data Booking { start: Tick, pulled: Size }
 
 // The new run counts as moved too, if it starts earlier than it asked to.
-pub fn Booking.moves(self, latest: Int) -> Int { @pulled + Int(@start < latest) }
+pub fn Booking.moves(self, asked: Int) -> Int { @pulled + Int(@start < asked) }
 
 // Where a new run goes: after this many of the other runs, at this time.
 data Spot { after: Size, start: Tick }
@@ -59,63 +62,65 @@ pub fn Timetable.add(edit self, task: TaskId, cost: Span) -> Booking {
   claim result.pulled == count_moved(old @runs, @runs)
   claim only_collisions_pull(task, @now, old @runs, @runs, result)
 
+  // It's out of order at the front, but that's where `move_first` takes the run that it places.
   @runs.insert(0, Run { task, start: @now, cost })
   @load += cost
   move_first(edit @runs, @now, @now)
 }
 
-// Moves the clock to the end of the first run, and books its task again, to start by `latest`. If
+// Moves the clock to the end of the first run, and books its task again, to start by `asked`. If
 // that can't be done, it's booked as soon as it can start without delaying another run.
-pub fn Timetable.rebook_first(edit self, latest: Int) -> Booking {
-  require not @runs.is_empty(), @runs[0].end() <= last_tick, latest <= max_start
+pub fn Timetable.rebook_first(edit self, asked: Int) -> Booking {
+  require not @runs.is_empty(), @runs[0].end() <= last_tick, asked <= max_start
   spec first = old @runs[0]
 
   claim @now == first.end() and @load == old @load and @runs.size == old @runs.size
   claim @runs.has(Run { ..first, start: result.start })
-  claim result.start <= max(latest, first.start + @load)
-  claim result.start == (old self).start_if_rebooked(latest)
+  claim result.start <= max(asked, first.start + @load)
+  claim result.start == (old self).start_if_rebooked(asked)
   claim none_is_later((old @runs)[1..], @runs)
   claim result.pulled == count_moved((old @runs)[1..], @runs)
-  claim only_collisions_pull(first.task, latest, old @runs, @runs, result)
-  claim if is_free((old @runs)[1..], @now, latest, first.cost) {
-    result.start == latest and every other in (old @runs)[1..] { @runs.has(other) }
+  claim only_collisions_pull(first.task, asked, old @runs, @runs, result)
+  claim if is_free((old @runs)[1..], @now, asked, first.cost) {
+    result.start == asked and every other in (old @runs)[1..] { @runs.has(other) }
   }
 
-  claim is_fitted_in(Run { ..first, start: max(latest, result.start) }, (old @runs)[1..], @runs)
+  claim is_fitted_in(Run { ..first, start: max(asked, result.start) }, (old @runs)[1..], @runs)
 
   @now = @runs[0].end()
-  move_first(edit @runs, @now, latest)
+  move_first(edit @runs, @now, asked)
 }
 
-// Books a task afresh, in place of a run that starts after `latest`, just as `rebook_first` would.
-pub fn Timetable.bring_forward(edit self, task: TaskId, latest: Int) -> Booking {
-  proved require is_booked(@runs, task) and latest < @start_of(task)
+// Books a task afresh, in place of a run that starts after `asked`, just as `rebook_first` would.
+pub fn Timetable.bring_forward(edit self, task: TaskId, asked: Int) -> Booking {
+  proved require is_booked(@runs, task) and asked < @start_of(task)
   spec before = old @runs[@place_of(task)]
   spec others = runs_except(old @runs, task)
 
   claim @now == old @now and @load == old @load and @runs.size == old @runs.size
   claim @runs.has(Run { ..before, start: result.start })
   claim every run in @runs { is_booked(old @runs, run.task) }
-  claim result.start <= max(latest, @now + @load - before.cost)
-  claim result.start == (old self).start_if_brought_forward(task, latest)
+  claim result.start <= max(asked, @now + @load - before.cost)
+  claim result.start == (old self).start_if_brought_forward(task, asked)
   claim result.start <= before.start
   claim none_is_later(old @runs, @runs)
   claim result.pulled == count_moved(others, @runs)
-  claim only_collisions_pull(task, latest, old @runs, @runs, result)
-  claim if is_free(others, @now, latest, before.cost) {
-    result.start == latest and every other in others { @runs.has(other) }
+  claim only_collisions_pull(task, asked, old @runs, @runs, result)
+  claim if is_free(others, @now, asked, before.cost) {
+    result.start == asked and every other in others { @runs.has(other) }
   }
 
-  claim is_fitted_in(Run { ..before, start: max(latest, result.start) }, others, @runs)
+  claim is_fitted_in(Run { ..before, start: max(asked, result.start) }, others, @runs)
 
   run = @runs.remove(@place_of(task))
   prove @runs == others
 
   // Leaving every run where it was is one plan, so the new booking is no later than the old.
-  proof no_plan_does_better(others, @now, run, latest, others)
+  proof no_plan_does_better(others, @now, run, asked, others)
 
+  // As in `add`, it's only at the front until `move_first` has placed it.
   @runs.insert(0, run)
-  move_first(edit @runs, @now, latest)
+  move_first(edit @runs, @now, asked)
 }
 
 // Drops a task's run and returns it. The others stay where they are.
@@ -149,45 +154,47 @@ pub fn Timetable.idle_until(edit self, time: Tick) {
   @now = time
 }
 
-// Gives runs[0] a new start, and moves it to its place among the others.
-fn move_first(edit runs: [Run], now: Tick, latest: Int) -> Booking {
+// Gives runs[0] a new start, and moves it to its place among the others. Its old start is ignored.
+// Working from the front lets `rebook_first` reuse the finished run's slot, so it never allocates,
+// and only shifts the runs that end up ahead of the new one.
+fn move_first(edit runs: [Run], now: Tick, asked: Int) -> Booking {
   require runs.size > 0
   proved require is_in_order(runs[1..], now) and has_no_task_twice(runs)
-  proved require now <= last_tick and work(runs) < 1 << 31 and latest <= max_start
+  proved require now <= last_tick and work(runs) < 1 << 31 and asked <= max_start
   spec others = (old runs)[1..]
 
   claim is_in_order(runs, now) and has_no_task_twice(runs) and work(runs) == work(old runs)
   claim runs.has(Run { ..(old runs)[0], start: result.start })
-  claim result.start <= max(latest, now + work(others))
-  claim result.start == find_spot(others, now, (old runs)[0].cost, latest).start
+  claim result.start <= max(asked, now + work(others))
+  claim result.start == find_spot(others, now, (old runs)[0].cost, asked).start
   claim none_is_later(others, runs)
   claim result.pulled == count_moved(others, runs)
-  claim only_collisions_pull((old runs)[0].task, latest, others, runs, result)
-  claim if is_free(others, now, latest, (old runs)[0].cost) {
-    result.start == latest and every other in others { runs.has(other) }
+  claim only_collisions_pull((old runs)[0].task, asked, others, runs, result)
+  claim if is_free(others, now, asked, (old runs)[0].cost) {
+    result.start == asked and every other in others { runs.has(other) }
   }
 
-  claim is_fitted_in(Run { ..(old runs)[0], start: max(latest, result.start) }, others, runs)
+  claim is_fitted_in(Run { ..(old runs)[0], start: max(asked, result.start) }, others, runs)
 
   first = runs[0]
-  spot = find_spot(runs[1..], now, first.cost, latest)
+  spot = find_spot(runs[1..], now, first.cost, asked)
   runs.copy_items(1, 0, spot.after)
   runs[spot.after] = Run { ..first, start: spot.start }
   pulled = pull_before(edit runs[..spot.after], now, spot.start)
 
   // The new run's place is its place in order of deadline.
-  spec asked = Run { ..first, start: max(latest, spot.start) }
-  prove every i in 0..spot.after { others[i].end() <= asked.end() }
-  prove every i in spot.after..others.size { others[i].end() > asked.end() }
-  proof count_of_stretch(others, run => run.end() <= asked.end(), 0, spot.after)
+  spec placed = Run { ..first, start: max(asked, spot.start) }
+  prove every i in 0..spot.after { others[i].end() <= placed.end() }
+  prove every i in spot.after..others.size { others[i].end() > placed.end() }
+  proof count_of_stretch(others, run => run.end() <= placed.end(), 0, spot.after)
 
   // The runs ahead of a free slot already end in time, so none is pulled.
-  prove if is_free(others, now, latest, first.cost) {
-    spot.start == latest and every i in 0..spot.after { runs[i] == others[i] }
+  prove if is_free(others, now, asked, first.cost) {
+    spot.start == asked and every i in 0..spot.after { runs[i] == others[i] }
   } by {
     work_fits(others, now)
-    prove every i in 0..spot.after { others[i].end() <= latest }
-    prove spot.start == latest
+    prove every i in 0..spot.after { others[i].end() <= asked }
+    prove spot.start == asked
     prove every i in 0..spot.after { runs[i] == others[i] } by {
       if spot.after > 0 { prove others[spot.after - 1].end() <= spot.start }
     }
@@ -205,31 +212,31 @@ fn move_first(edit runs: [Run], now: Tick, latest: Int) -> Booking {
 }
 
 // The new run goes ahead of the first run that both ends after it has to and leaves room for it.
-fn find_spot(others: [Run], now: Tick, cost: Span, latest: Int) -> Spot {
-  proved require now <= last_tick and work(others) < 1 << 31 and latest <= max_start
+fn find_spot(others: [Run], now: Tick, cost: Span, asked: Int) -> Spot {
+  proved require now <= last_tick and work(others) < 1 << 31 and asked <= max_start
   claim result.after <= others.size
-  claim now + work(others[..result.after]) <= result.start <= max(latest, now + work(others))
-  claim every i in 0..result.after { not goes_ahead_of(others, i, now, cost, latest) }
+  claim now + work(others[..result.after]) <= result.start <= max(asked, now + work(others))
+  claim every i in 0..result.after { not goes_ahead_of(others, i, now, cost, asked) }
 
-  spec wanted = max(latest, now + work(others[..result.after]))
+  spec wanted = max(asked, now + work(others[..result.after]))
   claim if result.after == others.size {
     result.start == wanted
   } else {
-    goes_ahead_of(others, result.after, now, cost, latest)
+    goes_ahead_of(others, result.after, now, cost, asked)
       and result.start == min(wanted, others[result.after].start - cost)
   }
 
   // This is when the runs so far would end, if they were all pulled as early as they can go.
   var soonest: Int = now
   for after, run in others {
-    if run.end() - cost > latest and run.start - cost >= soonest {
-      return Spot { after, start: min(max(latest, soonest), run.start - cost) }
+    if run.end() - cost > asked and run.start - cost >= soonest {
+      return Spot { after, start: min(max(asked, soonest), run.start - cost) }
     }
 
     soonest += run.cost
   }
 
-  Spot { after: others.size, start: max(latest, soonest) }
+  Spot { after: others.size, start: max(asked, soonest) }
 }
 
 // Pulls runs just early enough that they all end by `time`, and returns how many it moved.
@@ -272,21 +279,22 @@ pub proof fn sooner_is_never_booked_later(table: Timetable, sooner: Int, later: 
   claim table.start_if_rebooked(sooner) <= table.start_if_rebooked(later)
 }
 
-spec fn goes_ahead_of(others: [Run], at: Int, now: Int, cost: Int, latest: Int) -> Bool {
-  others[at].end() > latest + cost and now + work(others[..at]) + cost <= others[at].start
+spec fn goes_ahead_of(others: [Run], at: Int, now: Int, cost: Int, asked: Int) -> Bool {
+  others[at].end() > asked + cost and now + work(others[..at]) + cost <= others[at].start
 }
 
-pub spec fn Timetable.start_if_rebooked(self, latest: Int) -> Int {
-  find_spot(@runs[1..], @runs[0].end(), @runs[0].cost, latest).start
+pub spec fn Timetable.start_if_rebooked(self, asked: Int) -> Int {
+  find_spot(@runs[1..], @runs[0].end(), @runs[0].cost, asked).start
 }
 
 pub spec fn Timetable.start_if_added(self, cost: Span) -> Int {
   find_spot(@runs, @now, cost, @now).start
 }
 
-pub spec fn Timetable.start_if_brought_forward(self, task: TaskId, latest: Int) -> Int {
-  run = @runs.first_where(run => run.task == task) else return 0
-  find_spot(runs_except(@runs, task), @now, run.cost, latest).start
+pub spec fn Timetable.start_if_brought_forward(self, task: TaskId, asked: Int) -> Int {
+  require is_booked(@runs, task)
+
+  find_spot(runs_except(@runs, task), @now, @runs[@place_of(task)].cost, asked).start
 }
 
 pub spec fn runs_except(runs: [Run], task: Int) -> [Run] {
@@ -324,11 +332,11 @@ pub spec fn none_is_later(before: [Run], after: [Run]) -> Bool {
   }
 }
 
-// Whether `after` is `others` with `asked` put among them, and nothing moved further than it has
+// Whether `after` is `others` with `new` put among them, and nothing moved further than it has
 // to be. The runs go in the order of the ends that they asked for, with the new one last in a tie.
-pub spec fn is_fitted_in(asked: Run, others: [Run], after: [Run]) -> Bool {
-  place = others.count(run => run.end() <= asked.end())
-  is_as_late_as_possible(others[..place] + [asked] + others[place..], after)
+pub spec fn is_fitted_in(new: Run, others: [Run], after: [Run]) -> Bool {
+  place = others.count(run => run.end() <= new.end())
+  is_as_late_as_possible(others[..place] + [new] + others[place..], after)
 }
 
 // Each run starts when it wanted to, or else just in time to end as the next one starts.
@@ -339,18 +347,18 @@ pub spec fn is_as_late_as_possible(wanted: [Run], runs: [Run]) -> Bool {
   }
 }
 
-// Whether `task` starts no sooner than `latest`, and each other run is where it was in `before`,
+// Whether `task` starts no sooner than `asked`, and each other run is where it was in `before`,
 // unless a collision pulled it and `booking` counts a move.
 spec fn only_collisions_pull(
   task: TaskId,
-  latest: Int,
+  asked: Int,
   before: [Run],
   after: [Run],
   booking: Booking,
 ) -> Bool {
   every run in after {
-    (if run.task == task { run.start >= latest } else { before.has(run) })
-      or (booking.moves(latest) > 0 and is_blocked(run, after))
+    (if run.task == task { run.start >= asked } else { before.has(run) })
+      or (booking.moves(asked) > 0 and is_blocked(run, after))
   }
 }
 

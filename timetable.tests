@@ -71,15 +71,15 @@ fn any_order_fits(runs: [Run], now: Int) -> Bool {
 }
 
 // Checks one booking against the rules, and against a search of every order.
-fn check_rebooking(before: Timetable, latest: Int) {
+fn check_rebooking(before: Timetable, asked: Int) {
   var table = copy before
-  booking = table.rebook_first(latest)
+  booking = table.rebook_first(asked)
   first = before.runs[0]
   others = before.runs[1..]
 
   var soonest = first.end()
   while not any_order_fits(others + [Run { ..first, start: soonest }], first.end()) { soonest += 1 }
-  expect if soonest <= latest { booking.start <= latest } else { booking.start == soonest }
+  expect if soonest <= asked { booking.start <= asked } else { booking.start == soonest }
 
   expect table.runs.size == before.runs.size
     and table.runs.has(Run { ..first, start: booking.start })
@@ -87,13 +87,13 @@ fn check_rebooking(before: Timetable, latest: Int) {
   for at in 1..table.runs.size { expect table.runs[at - 1].end() <= table.runs[at].start }
 
   expect booking.pulled == others.count(run => not table.runs.has(run))
-  for asked in others + [Run { ..first, start: max(latest, soonest) }] {
-    at = table.runs.find_where(run => run.task == asked.task) else panic("a run was lost")
+  for wanted in others + [Run { ..first, start: max(asked, soonest) }] {
+    at = table.runs.find_where(run => run.task == wanted.task) else panic("a run was lost")
     run = table.runs[at]
-    expect run.start <= asked.start and run.cost == asked.cost
+    expect run.start <= wanted.start and run.cost == wanted.cost
 
     // A run is only moved as far as it has to be, so it then touches the next.
-    expect run.start == asked.start or run.end() == table.runs[at + 1].start
+    expect run.start == wanted.start or run.end() == table.runs[at + 1].start
   }
 }
 
@@ -106,7 +106,7 @@ test "every small table agrees with a search of every order" {
     end = start + cost
   }
 
-  for latest in 0..end + 2 { check_rebooking(table_of(2, others), latest) }
+  for asked in 0..end + 2 { check_rebooking(table_of(2, others), asked) }
 }
 
 type SmallCost = Int where 1 <= it <= 6
@@ -117,9 +117,9 @@ test "a busy table agrees with a search of every order" (costs: FewCosts, waits:
   var table = Timetable.new()
   for task, cost in costs { _ = table.add(u32(task), cost) }
   for wait in waits {
-    latest = table.runs[0].start + wait
-    check_rebooking(table, latest)
-    _ = table.rebook_first(latest)
+    asked = table.runs[0].start + wait
+    check_rebooking(table, asked)
+    _ = table.rebook_first(asked)
   }
 }
 
@@ -128,18 +128,18 @@ test "a run is late only if no order could meet the starts that were first asked
   costs: FewCosts,
   waits: List<SmallWait>,
 ) {
-  var table = Timetable.new(), asked = List<Run>()
+  var table = Timetable.new(), wanted = List<Run>()
   for task, cost in costs {
-    asked.push(Run { task: u32(task), start: table.add(u32(task), cost).start, cost })
+    wanted.push(Run { task: u32(task), start: table.add(u32(task), cost).start, cost })
   }
 
   for wait in waits {
     first = table.runs[0]
-    latest = max(first.start + wait, 0)
-    asked[first.task].start = latest
-    booking = table.rebook_first(latest)
-    expect (booking.start <= latest) == any_order_fits(asked, first.end())
-    asked[first.task].start = max(latest, booking.start)
+    asked = max(first.start + wait, 0)
+    wanted[first.task].start = asked
+    booking = table.rebook_first(asked)
+    expect (booking.start <= asked) == any_order_fits(wanted, first.end())
+    wanted[first.task].start = max(asked, booking.start)
   }
 }
 
@@ -156,24 +156,24 @@ fn deadline_order_fits(runs: [Run], now: Int) -> Bool {
 }
 
 test "in a large table, pulling never causes a late run or moves a task's first" (seed: u32) {
-  var rng = random.new(seed), table = Timetable.new(), asked = List<Run>(), has_run = Set<u32>()
+  var rng = random.new(seed), table = Timetable.new(), wanted = List<Run>(), has_run = Set<u32>()
   longest_wait = 1 + rng.below(4000)
   for _ in 0..400 {
-    if asked.is_empty() or rng.below(4) == 0 {
-      task = u32(asked.size)
+    if wanted.is_empty() or rng.below(4) == 0 {
+      task = u32(wanted.size)
       cost = 1 + rng.below(20)
-      asked.push(Run { task, start: table.add(task, cost).start, cost })
+      wanted.push(Run { task, start: table.add(task, cost).start, cost })
       continue
     }
 
     first = table.runs[0]
-    if not has_run.has(first.task) { expect first == asked[first.task] }
+    if not has_run.has(first.task) { expect first == wanted[first.task] }
     has_run.add(first.task)
 
-    latest = first.start + rng.below(longest_wait)
-    asked[first.task].start = latest
-    booking = table.rebook_first(latest)
-    expect (booking.start <= latest) == deadline_order_fits(asked, first.end())
-    asked[first.task].start = max(latest, booking.start)
+    asked = first.start + rng.below(longest_wait)
+    wanted[first.task].start = asked
+    booking = table.rebook_first(asked)
+    expect (booking.start <= asked) == deadline_order_fits(wanted, first.end())
+    wanted[first.task].start = max(asked, booking.start)
   }
 }

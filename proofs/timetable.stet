@@ -4,21 +4,21 @@ part of timetable
 
 // No other way of booking the runs, in any order, could give the new one a start that's in time
 // when `find_spot` doesn't, or a sooner one when both are late.
-pub proof fn no_plan_does_better(others: [Run], now: Tick, new: Run, latest: Int, plan: [Run]) {
+pub proof fn no_plan_does_better(others: [Run], now: Tick, new: Run, asked: Int, plan: [Run]) {
   require is_in_order(others, now) and is_plan(plan, others, new, now)
-  require now <= last_tick and work(others) < 1 << 31 and latest <= max_start
+  require now <= last_tick and work(others) < 1 << 31 and asked <= max_start
 
-  claim find_spot(others, now, new.cost, latest).start <= max(latest, new.start)
+  claim find_spot(others, now, new.cost, asked).start <= max(asked, new.start)
 
   // The plan has to fit the new run, and every run that's due before it, by its deadline.
-  deadline = max(latest, new.start) + new.cost
+  deadline = max(asked, new.start) + new.cost
   due = others.find_where(run => run.end() > deadline) else others.size
   plan_fits(plan, others, new, now, due, deadline)
 
   // It has to fit the next run too, so there's room to go ahead of that one.
   if due < others.size {
     plan_fits(plan, others, new, now, due + 1, others[due].end())
-    prove goes_ahead_of(others, due, now, new.cost, latest)
+    prove goes_ahead_of(others, due, now, new.cost, asked)
   }
 }
 
