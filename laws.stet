@@ -2,15 +2,6 @@
 
 part of selftrigger
 
-spec fn Kernel.safe_wait(self, id: TaskId, reading: Reading) -> Int {
-  @members[id].task.safe_wait(reading)
-}
-
-// The safe wait of a reading that has already been taken, by the fastest bound since then.
-spec fn Kernel.wait_in_force(self, id: TaskId, reading: Reading) -> Int {
-  Task { ..@members[id].task, drift: @members[id].fastest_drift }.safe_wait(reading)
-}
-
 // Collisions, alarms and rests can't undo the order of two safe waits: the run that's booked for
 // the nearer reading is never the later one.
 fn nearer_is_never_booked_later(

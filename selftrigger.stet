@@ -3,11 +3,15 @@
 //
 // Add the tasks. Then ask for the `next` run, sleep until its start, do the task's work, and pass
 // its reading to `complete`, which never allocates. The kernel reads no clock.
+//
+// This file has the kernel and its calls. types.stet has what they answer, and member.stet has what
+// is kept for each task. specs.stet defines the terms that the claims use, and laws.stet has the
+// claims that span several calls.
 
 pub module
 must only panic explicitly
 
-part laws
+part types, member, specs, laws
 
 import ./task
 import ./timetable {
@@ -24,109 +28,6 @@ pub type Task = task.Task
 pub type Tick = timetable.Tick
 pub type TaskId = timetable.TaskId
 pub type Run = timetable.Run
-
-// A promise that the kernel couldn't make. `at` is the end of the run that found it out, or the
-// time of the change that did.
-pub data Alarm { task: TaskId, at: Tick, cause: Cause }
-
-// `late` holds how many ticks after its latest safe start the next run was booked.
-pub type Cause = late(Int) | outside_limits | no_reading
-
-Alarm is Shown {
-  fn text(self) -> Text {
-    match @cause {
-      :late(ticks) => "task {@task} is booked {ticks.with_noun("tick", "ticks")} too late"
-      :outside_limits => "task {@task} is outside its limits"
-      :no_reading => "task {@task} has no reading"
-    }
-  }
-}
-
-// A call that's refused changes nothing.
-pub type Refusal =
-  | no_fallback_room
-  | not_next
-  | run_is_due
-  | in_the_past
-  | end_of_time
-  | never_on_time
-  | no_such_task
-  | out_of_numbers
-
-Refusal is Shown {
-  fn text(self) -> Text {
-    match self {
-      :no_fallback_room => "the tasks wouldn't all fit in one fallback period"
-      :not_next => "that isn't the next run"
-      :run_is_due => "a run is booked before that time"
-      :in_the_past => "that time has already passed"
-      :end_of_time => "the clock can't pass tick {last_tick}"
-      :never_on_time => "the task would be late even with its best reading"
-      :no_such_task => "there is no such task"
-      :out_of_numbers => "every task number has been used"
-    }
-  }
-}
-
-// This isn't a case of Refusal, so a caller who gives no rest needn't handle it.
-pub data RestTooLong {}
-
-RestTooLong is Shown {
-  fn text(self) -> Text { "the rest is too long for the fallback period" }
-}
-
-pub type Count = Int where it >= 0
-
-// How many alarms one task has raised, and the last of them. A good run clears neither.
-pub data TaskAlarms { count: Count = 0, last: Alarm? = none }
-
-// Only an active task has a booking.
-pub type TaskState = active | paused | removed
-
-// What has happened so far.
-pub data Report {
-  runs: Count,
-  // The runs that would have ended by now, if each task had kept to the fallback rate while active.
-  fallback_runs: Count,
-  // How often a collision pulled a booking earlier, whether it was a new one or an old one.
-  bookings_moved: Count,
-  alarms: Count,
-  last_alarm: Alarm?,
-  // These have one item for each task, at its number.
-  task_alarms: List<TaskAlarms>,
-  task_states: List<TaskState>,
-}
-
-// It's negative if the tasks have needed more than the fallback rate.
-pub fn Report.runs_saved(self) -> Int {
-  claim @runs + result == @fallback_runs
-
-  @fallback_runs - @runs
-}
-
-// A task that's added or resumed is `starting` until it has had a run.
-type Phase = starting | running(History) | paused | removed
-
-table Phase.state(self) -> TaskState {
-  :starting or :running(_) => :active
-  :paused                  => :paused
-  :removed                 => :removed
-}
-
-// What's kept of a task's runs since it was added or last resumed. `last_result` is none if the
-// last one got no reading.
-data History { first_end: Tick, last_start: Tick, last_result: Reading? }
-
-// `last_reading` is the most recent one that the task's sensor gave, however long ago. The value
-// may since have moved at any bound that the task has had, so `fastest_drift` is the one in force.
-type Member {
-  task: Task,
-  fastest_drift: Drift,
-  rest: Rest = 0,
-  phase: Phase = :starting,
-  last_reading: Reading? = none,
-  alarms: TaskAlarms = TaskAlarms {},
-}
 
 pub type Kernel {
   pub readonly fallback_period: Span,
@@ -179,68 +80,6 @@ pub type Kernel {
 
   // Nor can anything but a collision put a run in its task's rest.
   claim every pub method { keeps_rests(old self, self) }
-
-spec fn Kernel.state_of(self, id: TaskId) -> TaskState? { @members.get(id)?.phase.state() }
-
-// Whether this number was never issued, or has been removed.
-spec fn Kernel.lacks(self, id: TaskId) -> Bool {
-  @state_of(id) is none or @state_of(id) == :removed
-}
-
-spec fn Kernel.room_taken(self) -> Int { @bookings().sum(run => run.cost) + paused_work(@members) }
-
-spec fn paused_work(members: [Member]) -> Int {
-  members.sum(member => if member.phase is :paused { member.task.cost } else { 0 })
-}
-
-// Each task of `before` is still there under its number, and its fixed rate starts where it did,
-// unless that has been stopped.
-spec fn keeps_tasks(before: [Member], after: [Member]) -> Bool {
-  before.size <= after.size and every id, member in before {
-    after[id].task.cost == member.task.cost
-      and after[id].rest == member.rest
-      and (if member.phase is :removed { after[id] == member })
-      and if member.phase is :running(history) {
-        after[id].phase.state() is not :active
-          or (after[id].phase is :running(later) and later.first_end == history.first_end)
-      }
-  }
-}
-
-// Whether this isn't a first run, and starts before its task's rest is over.
-spec fn Kernel.cuts_rest_short(self, booked: Run) -> Bool {
-  member = @members[booked.task]
-  member.phase is :running(history)
-    and booked.start < history.last_start + member.task.cost + member.rest
-}
-
-// A run that cuts a rest short either did so before, or has just been pulled there. Then it ends as
-// another starts, and a move was counted.
-spec fn keeps_rests(before: Kernel, after: Kernel) -> Bool {
-  every booked in after.bookings() {
-    if after.cuts_rest_short(booked) {
-      (before.bookings().has(booked) and before.cuts_rest_short(booked))
-        or (after.bookings_moved > before.bookings_moved and is_blocked(booked, after.bookings()))
-    }
-  }
-}
-
-// Whether `after` is `before` with one task in this phase, and without its booking. The runs of its
-// fixed rate are kept, and nothing else has changed.
-spec fn is_stopped(before: Kernel, after: Kernel, id: TaskId, phase: Phase) -> Bool {
-  id < before.members.size
-    and after.members == before.members.with_item_at(id, Member { ..before.members[id], phase })
-    and after.bookings() == runs_except(before.bookings(), id)
-    and after.now() == before.now()
-    and after.fallback_period == before.fallback_period
-    and after.stopped_fallback_runs
-      == before.stopped_fallback_runs
-        + before.members[id].fallback_runs(before.fallback_period, before.now())
-    and after.runs == before.runs
-    and after.bookings_moved == before.bookings_moved
-    and after.alarms == before.alarms
-    and after.last_alarm == before.last_alarm
-}
 
 // Every task can always run once in each `fallback_period`, whatever the others ask for.
 pub fn Kernel.new(fallback_period: Span) -> Kernel {
@@ -520,63 +359,6 @@ fn Kernel.raise(edit self, id: TaskId, cause: Cause) -> Alarm {
   alarm
 }
 
-fn Member.record(edit self, run: Run, reading: Reading?) {
-  require run.end() <= last_tick
-
-  first_end = if @phase is :running(history) { history.first_end } else { run.end() }
-  @phase = :running(History { first_end, last_start: run.start, last_result: reading })
-  if reading is not none {
-    @last_reading = reading
-    @fastest_drift = @task.drift
-  }
-}
-
-fn Member.settings_in_force(self) -> Task { Task { ..@task, drift: @fastest_drift } }
-
-fn Member.wait_after(self, reading: Reading?, fallback_period: Span) -> Int {
-  if reading is some(value) { return @settings_in_force().safe_wait(value) }
-
-  last = @last_reading else return fallback_period
-  min(@settings_in_force().safe_wait(last), fallback_period)
-}
-
-fn Member.end_of_rest(self, run_start: Tick) -> Int {
-  require run_start <= last_tick
-
-  run_start + @task.cost + @rest
-}
-
-// The start that a task asks for, when `run` takes this reading.
-spec fn Kernel.start_asked(self, run: Run, reading: Reading?) -> Int {
-  max(@latest_start(run, reading), run.start + run.cost + @members[run.task].rest)
-}
-
-// The start that it would ask for with no rest. After a reading, that's the latest safe one.
-spec fn Kernel.latest_start(self, run: Run, reading: Reading?) -> Int {
-  run.start + match (reading, @members[run.task].last_reading) {
-    (some(value), _) => @safe_wait(run.task, value)
-    (none, some(last)) => min(@wait_in_force(run.task, last), @fallback_period)
-    (none, none) => @fallback_period
-  }
-}
-
-// Whether the alarm says what went wrong, for a run that got this reading and was due by `latest`.
-spec fn Kernel.is_true_cause(self, alarm: Alarm, reading: Reading?, latest: Int) -> Bool {
-  value = reading else return alarm.cause is :no_reading
-  limits = @members[alarm.task].task.limits
-  if value < limits.low or value > limits.high { return alarm.cause is :outside_limits }
-
-  alarm.cause is :late(ticks) and ticks > 0 and every booked in @bookings() {
-    if booked.task == alarm.task { booked.start == latest + ticks }
-  }
-}
-
-fn alarm_cause(limits: Limits, reading: Reading?, ticks_late: Int) -> Cause? {
-  value = reading else return :no_reading
-  if limits.margin(value) < 0 { return :outside_limits }
-  if ticks_late > 0 { :late(ticks_late) } else { none }
-}
-
 // Gives a task new limits and a new drift bound. A slower bound only applies from its next reading.
 //
 // Its last run is then judged again. If it isn't booked by the start that it would have asked for
@@ -694,21 +476,6 @@ pub fn Kernel.change(edit self, id: TaskId, limits: Limits, drift: Drift) -> Ala
 
   cause = try alarm_cause(limits, last_result, start - latest)
   @raise(id, cause)
-}
-
-// The start that a task's last run asks for, with the settings that are now in force.
-spec fn Kernel.start_asked_again(self, id: TaskId, history: History) -> Int {
-  last_end = history.last_start + @members[id].task.cost
-  max(@latest_start_again(id, history), last_end + @members[id].rest)
-}
-
-// The start that it would ask for with no rest.
-spec fn Kernel.latest_start_again(self, id: TaskId, history: History) -> Int {
-  history.last_start + match (history.last_result, @members[id].last_reading) {
-    (some(value), _) => @wait_in_force(id, value)
-    (none, some(last)) => min(@wait_in_force(id, last), @fallback_period)
-    (none, none) => @fallback_period
-  }
 }
 
 // Drops a task's booking, and ends the promise that was made for it. It keeps its room in the
@@ -838,28 +605,4 @@ pub fn Kernel.report(self) -> Report {
     task_alarms: @members.map(member => member.alarms),
     task_states: @members.map(member => member.phase.state()),
   }
-}
-
-// The runs of the task's fixed rate since it last started.
-fn Member.fallback_runs(self, period: Span, now: Tick) -> Count {
-  // Of the runs at the fallback rate, the last one that's counted has ended, and the next hasn't.
-  claim if @phase is :running(History { first_end, .. }) {
-    (result == 0 or first_end + (result - 1) * period <= now) and now < first_end + result * period
-  } else {
-    result == 0
-  }
-
-  :running(History { first_end, .. }) = @phase else return 0
-  if now < first_end { 0 } else { (now - first_end) / period + 1 }
-}
-
-fn add_to_count(edit count: Count, more: Count) {
-  count = count.checked_add(more) else count_overflowed(count, more)
-}
-
-// At a billion a second, a count would take nearly 300 years to overflow.
-fn count_overflowed(count: Count, more: Count) -> never {
-  proved require count + more > Int.max_value()
-
-  panic("a count in the report overflowed")
 }

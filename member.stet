@@ -1,0 +1,72 @@
+// What the kernel keeps for each task, and how that decides when it asks to run.
+
+part of selftrigger
+
+// A task that's added or resumed is `starting` until it has had a run.
+type Phase = starting | running(History) | paused | removed
+
+table Phase.state(self) -> TaskState {
+  :starting or :running(_) => :active
+  :paused                  => :paused
+  :removed                 => :removed
+}
+
+// What's kept of a task's runs since it was added or last resumed. `last_result` is none if the
+// last one got no reading.
+data History { first_end: Tick, last_start: Tick, last_result: Reading? }
+
+// `last_reading` is the most recent one that the task's sensor gave, however long ago. The value
+// may since have moved at any bound that the task has had, so `fastest_drift` is the one in force.
+type Member {
+  task: Task,
+  fastest_drift: Drift,
+  rest: Rest = 0,
+  phase: Phase = :starting,
+  last_reading: Reading? = none,
+  alarms: TaskAlarms = TaskAlarms {},
+}
+
+fn Member.record(edit self, run: Run, reading: Reading?) {
+  require run.end() <= last_tick
+
+  first_end = if @phase is :running(history) { history.first_end } else { run.end() }
+  @phase = :running(History { first_end, last_start: run.start, last_result: reading })
+  if reading is not none {
+    @last_reading = reading
+    @fastest_drift = @task.drift
+  }
+}
+
+fn Member.settings_in_force(self) -> Task { Task { ..@task, drift: @fastest_drift } }
+
+fn Member.wait_after(self, reading: Reading?, fallback_period: Span) -> Int {
+  if reading is some(value) { return @settings_in_force().safe_wait(value) }
+
+  last = @last_reading else return fallback_period
+  min(@settings_in_force().safe_wait(last), fallback_period)
+}
+
+fn Member.end_of_rest(self, run_start: Tick) -> Int {
+  require run_start <= last_tick
+
+  run_start + @task.cost + @rest
+}
+
+fn alarm_cause(limits: Limits, reading: Reading?, ticks_late: Int) -> Cause? {
+  value = reading else return :no_reading
+  if limits.margin(value) < 0 { return :outside_limits }
+  if ticks_late > 0 { :late(ticks_late) } else { none }
+}
+
+// The runs of the task's fixed rate since it last started.
+fn Member.fallback_runs(self, period: Span, now: Tick) -> Count {
+  // Of the runs at the fallback rate, the last one that's counted has ended, and the next hasn't.
+  claim if @phase is :running(History { first_end, .. }) {
+    (result == 0 or first_end + (result - 1) * period <= now) and now < first_end + result * period
+  } else {
+    result == 0
+  }
+
+  :running(History { first_end, .. }) = @phase else return 0
+  if now < first_end { 0 } else { (now - first_end) / period + 1 }
+}
