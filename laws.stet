@@ -107,7 +107,11 @@ fn nearer_is_never_changed_to_later(
 
 // The reading that a change goes by: the last run's, or the most recent one if that got none.
 spec fn Member.judged_reading(self) -> Reading? {
-  if @phase is :running(history) { history.last_result else @last_reading } else { none }
+  if @phase is :running(history) {
+    history.last_run.reading else @most_recent_reading
+  } else {
+    none
+  }
 }
 
 // They have the same settings and last ran at the same tick. Both got a reading then, or neither.
@@ -117,8 +121,8 @@ spec fn are_alike_but_for_readings(near: Member, far: Member) -> Bool {
     and near.rest == far.rest
     and near.phase is :running(near_history)
     and far.phase is :running(far_history)
-    and near_history.last_start == far_history.last_start
-    and (near_history.last_result is none) == (far_history.last_result is none)
+    and near_history.last_run.start == far_history.last_run.start
+    and (near_history.last_run.reading is none) == (far_history.last_run.reading is none)
 }
 
 // Take any way of booking the task again, at `start`, with the other runs in any order but none of
@@ -195,12 +199,12 @@ fn no_plan_beats_change(
 
   spec latest = after.latest_start_again(new.task, history)
   spec asked = after.start_asked_again(new.task, history)
-  spec rested = max(new.start, history.last_start + new.cost + kernel.members[new.task].rest)
+  spec rested = max(new.start, history.last_run.start + new.cost + kernel.members[new.task].rest)
   spec others = runs_except(kernel.bookings(), new.task)
   proof timetable.no_plan_does_better(others, kernel.now(), new, asked, plan)
 
   proof_only(
-    (if history.last_result is not none and rested <= latest { alarm is none })
+    (if history.last_run.reading is not none and rested <= latest { alarm is none })
       and every booked in after.bookings() {
         if booked.task == new.task { booked.start <= max(latest, rested) }
       }
@@ -346,8 +350,8 @@ fn a_changed_promise_is_kept(
     }
 
     invariant if after.members[run.task].phase is :running(history) {
-      history.last_result is none
-        or (history.last_result == reading and history.last_start == run.start)
+      history.last_run.reading is none
+        or (history.last_run.reading == reading and history.last_run.start == run.start)
     }
 
     if call.gives_reading_to(run.task) { continue }
@@ -397,7 +401,7 @@ fn news_is_never_slept_through(
   claim succeeds and result
 
   :running(history) = kernel.members[id].phase else return proof_only(true)
-  reading = history.last_result else return proof_only(true)
+  reading = history.last_run.reading else return proof_only(true)
 
   var after = copy kernel
   _ = after.change(id, limits, drift) catch _ {}
@@ -414,7 +418,8 @@ fn news_is_never_slept_through(
   has_new_alarm = after.report().task_alarms[id].count > kernel.report().task_alarms[id].count
   proof_only(
     has_new_alarm or any booked in after.bookings() {
-      booked.task == id and stays_inside(limits, drift, reading, booked.end() - history.last_start)
+      booked.task == id
+        and stays_inside(limits, drift, reading, booked.end() - history.last_run.start)
     }
   )
 }
@@ -440,7 +445,8 @@ fn a_failed_sensor_never_lengthens_the_wait(
   var after = copy kernel
   _ = after.complete(run, reading)
   for call in calls {
-    invariant run.task < after.members.size and after.members[run.task].last_reading == reading
+    invariant run.task < after.members.size
+      and after.members[run.task].most_recent_reading == reading
 
     if call.gives_reading_to(run.task) { continue }
     _ = after.make(call) catch _ { continue }

@@ -11,18 +11,21 @@ table Phase.state(self) -> TaskState {
   :removed                 => :removed
 }
 
-// What's kept of a task's runs since it was added or last resumed. `last_result` is none if the
-// last one got no reading.
-data History { first_end: Tick, last_start: Tick, last_result: Reading? }
+// What's kept of a task's runs since it was added or last resumed.
+data History { first_end: Tick, last_run: PastRun }
 
-// `last_reading` is the most recent one that the task's sensor gave, however long ago. The value
-// may since have moved at any bound that the task has had, so `fastest_drift` is the one in force.
+// A run that has been done, and the reading that it got, if any.
+data PastRun { start: Tick, reading: Reading? }
+
+// `most_recent_reading` may be from long before the last run, as it stands through missed readings
+// and pauses. The value may since have moved at any bound that the task has had, so `fastest_drift`
+// is the one in force.
 type Member {
   task: Task,
   fastest_drift: Drift,
   rest: Rest = 0,
   phase: Phase = :starting,
-  last_reading: Reading? = none,
+  most_recent_reading: Reading? = none,
   alarms: TaskAlarms = TaskAlarms {},
 }
 
@@ -30,9 +33,9 @@ fn Member.record(edit self, run: Run, reading: Reading?) {
   require run.end() <= last_tick
 
   first_end = if @phase is :running(history) { history.first_end } else { run.end() }
-  @phase = :running(History { first_end, last_start: run.start, last_result: reading })
+  @phase = :running(History { first_end, last_run: PastRun { start: run.start, reading } })
   if reading is not none {
-    @last_reading = reading
+    @most_recent_reading = reading
     @fastest_drift = @task.drift
   }
 }
@@ -42,7 +45,7 @@ fn Member.settings_in_force(self) -> Task { Task { ..@task, drift: @fastest_drif
 fn Member.wait_after(self, reading: Reading?, fallback_period: Span) -> Int {
   if reading is some(value) { return @settings_in_force().safe_wait(value) }
 
-  last = @last_reading else return fallback_period
+  last = @most_recent_reading else return fallback_period
   min(@settings_in_force().safe_wait(last), fallback_period)
 }
 

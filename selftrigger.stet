@@ -51,7 +51,7 @@ pub type Kernel {
   }
 
   claim every member in @members {
-    if member.phase is :running(history) { history.last_start + member.task.cost <= @table.now }
+    if member.phase is :running(history) { history.last_run.start + member.task.cost <= @table.now }
   }
 
   claim every member in @members { not member.task.drift.is_faster_than(member.fastest_drift) }
@@ -110,7 +110,7 @@ pub fn Kernel.add(edit self, task: Task) -> TaskId fails Refusal {
       and @members[result].fastest_drift == task.drift
       and @members[result].rest == 0
       and @members[result].phase is :starting
-      and @members[result].last_reading is none
+      and @members[result].most_recent_reading is none
       and @members[result].alarms == TaskAlarms { count: 0, last: none }
       and @members[..result] == old @members
       and @members.size == result + 1
@@ -241,7 +241,7 @@ pub fn Kernel.complete(edit self, run: Run, reading: Reading?) -> Alarm? fails R
   // A reading stands until the same task gets another, and so does the fastest bound since then.
   claim if succeeds {
     spec was = (old @members)[run.task]
-    @members[run.task].last_reading == (reading else was.last_reading)
+    @members[run.task].most_recent_reading == (reading else was.most_recent_reading)
       and @members[run.task].fastest_drift
         == if reading is none { was.fastest_drift } else { was.task.drift }
   }
@@ -249,8 +249,7 @@ pub fn Kernel.complete(edit self, run: Run, reading: Reading?) -> Alarm? fails R
   // The run is kept for `change`. If it's the first, the fixed rate starts with it.
   claim if succeeds {
     @members[run.task].phase is :running(history)
-      and history.last_start == run.start
-      and history.last_result == reading
+      and history.last_run == PastRun { start: run.start, reading }
       and if (old @members)[run.task].phase is :starting { history.first_end == run.end() }
   }
 
@@ -394,7 +393,7 @@ pub fn Kernel.change(edit self, id: TaskId, limits: Limits, drift: Drift) -> Ala
         == (if drift.is_faster_than(was.fastest_drift) { drift } else { was.fastest_drift })
       and member.rest == was.rest
       and member.phase == was.phase
-      and member.last_reading == was.last_reading
+      and member.most_recent_reading == was.most_recent_reading
       and member.alarms.count == was.alarms.count + Int(result is not none)
       and member.alarms.last == (result else was.alarms.last)
       and @members == (old @members).with_item_at(id, member)
@@ -441,7 +440,7 @@ pub fn Kernel.change(edit self, id: TaskId, limits: Limits, drift: Drift) -> Ala
     spec latest = @latest_start_again(id, history)
     every booked in @bookings() {
       if booked.task == id {
-        (result is none) == (history.last_result is not none and booked.start <= latest)
+        (result is none) == (history.last_run.reading is not none and booked.start <= latest)
           and (result is none or booked.end() <= @now() + @fallback_period)
       }
     }
@@ -450,7 +449,7 @@ pub fn Kernel.change(edit self, id: TaskId, limits: Limits, drift: Drift) -> Ala
   claim if succeeds and result is some(alarm) and @members[id].phase is :running(history) {
     alarm.task == id
       and alarm.at == @now()
-      and @is_true_cause(alarm, history.last_result, @latest_start_again(id, history))
+      and @is_true_cause(alarm, history.last_run.reading, @latest_start_again(id, history))
   }
 
   if not @has_task(id) { fail :no_such_task }
@@ -464,9 +463,9 @@ pub fn Kernel.change(edit self, id: TaskId, limits: Limits, drift: Drift) -> Ala
   member.task = changed
   if drift.is_faster_than(member.fastest_drift) { member.fastest_drift = drift }
 
-  :running(History { last_start, last_result, .. }) = member.phase else return none
-  latest = last_start + member.wait_after(last_result, @fallback_period)
-  asked = max(latest, member.end_of_rest(last_start))
+  :running(History { last_run, .. }) = member.phase else return none
+  latest = last_run.start + member.wait_after(last_run.reading, @fallback_period)
+  asked = max(latest, member.end_of_rest(last_run.start))
   var start = @table.start_of(id)
   if start > asked {
     booking = @table.bring_forward(id, asked)
@@ -474,7 +473,7 @@ pub fn Kernel.change(edit self, id: TaskId, limits: Limits, drift: Drift) -> Ala
     start = booking.start
   }
 
-  cause = try alarm_cause(limits, last_result, start - latest)
+  cause = try alarm_cause(limits, last_run.reading, start - latest)
   @raise(id, cause)
 }
 

@@ -34,7 +34,7 @@ spec fn keeps_tasks(before: [Member], after: [Member]) -> Bool {
 spec fn Kernel.cuts_rest_short(self, booked: Run) -> Bool {
   member = @members[booked.task]
   member.phase is :running(history)
-    and booked.start < history.last_start + member.task.cost + member.rest
+    and booked.start < history.last_run.start + member.task.cost + member.rest
 }
 
 // A run that cuts a rest short either did so before, or has just been pulled there. Then it ends as
@@ -81,7 +81,7 @@ spec fn Kernel.start_asked(self, run: Run, reading: Reading?) -> Int {
 
 // The start that it would ask for with no rest. After a reading, that's the latest safe one.
 spec fn Kernel.latest_start(self, run: Run, reading: Reading?) -> Int {
-  run.start + match (reading, @members[run.task].last_reading) {
+  run.start + match (reading, @members[run.task].most_recent_reading) {
     (some(value), _) => @safe_wait(run.task, value)
     (none, some(last)) => min(@wait_in_force(run.task, last), @fallback_period)
     (none, none) => @fallback_period
@@ -101,13 +101,13 @@ spec fn Kernel.is_true_cause(self, alarm: Alarm, reading: Reading?, latest: Int)
 
 // The start that a task's last run asks for, with the settings that are now in force.
 spec fn Kernel.start_asked_again(self, id: TaskId, history: History) -> Int {
-  last_end = history.last_start + @members[id].task.cost
+  last_end = history.last_run.start + @members[id].task.cost
   max(@latest_start_again(id, history), last_end + @members[id].rest)
 }
 
 // The start that it would ask for with no rest.
 spec fn Kernel.latest_start_again(self, id: TaskId, history: History) -> Int {
-  history.last_start + match (history.last_result, @members[id].last_reading) {
+  history.last_run.start + match (history.last_run.reading, @members[id].most_recent_reading) {
     (some(value), _) => @wait_in_force(id, value)
     (none, some(last)) => min(@wait_in_force(id, last), @fallback_period)
     (none, none) => @fallback_period
