@@ -104,43 +104,10 @@ pub fn Kernel.add(edit self, task: Task) -> TaskId fails Refusal {
   }
 
   claim if fails { identical(self, old self) }
-  claim @now() == old @now() and @fallback_period == old @fallback_period
-  claim if succeeds {
-    @members[result].task == task
-      and @members[result].fastest_drift == task.drift
-      and @members[result].rest == 0
-      and @members[result].phase is :starting
-      and @members[result].most_recent_reading is none
-      and @members[result].alarms == TaskAlarms { count: 0, last: none }
-      and @members[..result] == old @members
-      and @members.size == result + 1
-  }
+  claim if succeeds { is_added(old self, self, result, task, rest: 0) }
 
-  claim none_is_later(old @bookings(), @bookings())
-  claim if succeeds {
-    every booked in @bookings() {
-      if booked.task == result { is_fitted_in(booked, old @bookings(), @bookings()) }
-    }
-  }
-
-  // laws.stet uses this to show that no other order gives a sooner start.
-  claim if succeeds {
-    @bookings()
-      .has(Run { task: result, start: (old @table).start_if_added(task.cost), cost: task.cost })
-  }
-
-  claim @bookings_moved == old @bookings_moved + count_moved(old @bookings(), @bookings())
-  claim @runs == old @runs and @alarms == old @alarms and @last_alarm == old @last_alarm
-  claim @stopped_fallback_runs == old @stopped_fallback_runs
-
-  if not @has_room_for(task) { fail :no_fallback_room }
-  if not task.can_be_on_time() { fail :never_on_time }
-
-  id = TaskId.of(@members.size) else fail :out_of_numbers
-  booking = @table.add(id, task.cost)
-  @members.push(Member { task, fastest_drift: task.drift })
-  add_to_count(edit @bookings_moved, booking.pulled)
-  id
+  // A task whose cost alone is more than the fallback period has already been refused for room.
+  @add_with_rest(task, rest: 0) catch RestTooLong(_) { never }
 }
 
 // Adds a task that asks to be left alone for `rest` ticks after each run. Other tasks can run in
@@ -160,41 +127,17 @@ pub fn Kernel.add_with_rest(edit self, task: Task, rest: Rest) -> TaskId
   }
 
   claim if fails { identical(self, old self) }
+  claim if succeeds { is_added(old self, self, result, task, rest) }
 
-  // Apart from the rest, these say just what `add` does.
-  claim @now() == old @now() and @fallback_period == old @fallback_period
-  claim if succeeds {
-    result == old @members.size
-      and @members == old @members + [Member { task, fastest_drift: task.drift, rest }]
-  }
-
-  claim none_is_later(old @bookings(), @bookings())
-  claim if succeeds {
-    every booked in @bookings() {
-      if booked.task == result { is_fitted_in(booked, old @bookings(), @bookings()) }
-    }
-  }
-
-  claim if succeeds {
-    @bookings()
-      .has(Run { task: result, start: (old @table).start_if_added(task.cost), cost: task.cost })
-  }
-
-  claim @bookings_moved == old @bookings_moved + count_moved(old @bookings(), @bookings())
-  claim @runs == old @runs and @alarms == old @alarms and @last_alarm == old @last_alarm
-  claim @stopped_fallback_runs == old @stopped_fallback_runs
-
-  if not @has_room_for(task) { fail :no_fallback_room }
+  if @table.load + @paused_load + task.cost > @fallback_period { fail :no_fallback_room }
   if task.cost + rest > @fallback_period { fail RestTooLong {} }
   if not task.can_be_on_time(rest) { fail :never_on_time }
 
-  id = @add(task)
-  @members[id].rest = rest
+  id = TaskId.of(@members.size) else fail :out_of_numbers
+  booking = @table.add(id, task.cost)
+  add_to_count(edit @bookings_moved, booking.pulled)
+  @members.push(Member { task, fastest_drift: task.drift, rest })
   id
-}
-
-fn Kernel.has_room_for(self, task: Task) -> Bool {
-  @table.load + @paused_load + task.cost <= @fallback_period
 }
 
 // The end of the last run, or the time given to `idle_until` if that's later.
@@ -503,27 +446,10 @@ pub fn Kernel.resume(edit self, id: TaskId) fails Refusal {
   claim if not was_paused { identical(self, old self) }
   claim if was_paused {
     @members == (old @members).with_item_at(id, Member { ..(old @members)[id], phase: :starting })
+      and books_first_run(old self, self, id)
   }
 
-  claim @now() == old @now() and @fallback_period == old @fallback_period
   claim @room_taken() == (old self).room_taken()
-  claim none_is_later(old @bookings(), @bookings())
-
-  // These say just what `add` does of a new task's first run.
-  claim if was_paused {
-    every booked in @bookings() {
-      if booked.task == id { is_fitted_in(booked, old @bookings(), @bookings()) }
-    }
-  }
-
-  claim if was_paused {
-    spec cost = @members[id].task.cost
-    @bookings().has(Run { task: id, start: (old @table).start_if_added(cost), cost })
-  }
-
-  claim @bookings_moved == old @bookings_moved + count_moved(old @bookings(), @bookings())
-  claim @runs == old @runs and @alarms == old @alarms and @last_alarm == old @last_alarm
-  claim @stopped_fallback_runs == old @stopped_fallback_runs
 
   if not @has_task(id) { fail :no_such_task }
 

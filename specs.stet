@@ -48,6 +48,43 @@ spec fn keeps_rests(before: Kernel, after: Kernel) -> Bool {
   }
 }
 
+// Whether `after` is `before` with one more task, which has the next number and no past.
+spec fn is_added(before: Kernel, after: Kernel, id: TaskId, task: Task, rest: Rest) -> Bool {
+  member = Member {
+    task,
+    fastest_drift: task.drift,
+    rest,
+    phase: :starting,
+    most_recent_reading: none,
+    alarms: TaskAlarms { count: 0, last: none },
+  }
+
+  id == before.members.size
+    and after.members == before.members + [member]
+    and books_first_run(before, after, id)
+}
+
+// Whether a task's first run has been fitted in among the bookings of `before`, with the moves
+// counted. The clock and the other counts are as they were.
+spec fn books_first_run(before: Kernel, after: Kernel, id: TaskId) -> Bool {
+  cost = after.members[id].task.cost
+
+  // laws.stet shows that no other order gives a sooner start than this.
+  after.bookings().has(Run { task: id, start: before.table.start_if_added(cost), cost })
+    and none_is_later(before.bookings(), after.bookings())
+    and (every booked in after.bookings() {
+      if booked.task == id { is_fitted_in(booked, before.bookings(), after.bookings()) }
+    })
+    and after.bookings_moved
+      == before.bookings_moved + count_moved(before.bookings(), after.bookings())
+    and after.now() == before.now()
+    and after.fallback_period == before.fallback_period
+    and after.runs == before.runs
+    and after.stopped_fallback_runs == before.stopped_fallback_runs
+    and after.alarms == before.alarms
+    and after.last_alarm == before.last_alarm
+}
+
 // Whether `after` is `before` with one task in this phase, and without its booking. The runs of its
 // fixed rate are kept, and nothing else has changed.
 spec fn is_stopped(before: Kernel, after: Kernel, id: TaskId, phase: Phase) -> Bool {
