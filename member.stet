@@ -29,15 +29,26 @@ type Member {
   alarms: TaskAlarms = TaskAlarms {},
 }
 
-fn Member.record(edit self, run: Run, reading: Reading?) {
-  require run.end() <= last_tick
+// When a task wants its next run. `latest` is the latest safe start, or after a missed reading the
+// one that keeps watch. `asked` is that or the end of its rest, whichever is later. Only the
+// task's cost can make a wait negative, which is what bounds `latest`.
+data Request { latest: Int, asked: Int } where latest > -(1 << 31)
 
-  first_end = if @phase is :running(history) { history.first_end } else { run.end() }
-  @phase = :running(History { first_end, last_run: PastRun { start: run.start, reading } })
-  if reading is not none {
-    @most_recent_reading = reading
+fn Member.record(edit self, run: PastRun, end: Tick) {
+  first_end = if @phase is :running(history) { history.first_end } else { end }
+  @phase = :running(History { first_end, last_run: run })
+  if run.reading is not none {
+    @most_recent_reading = run.reading
     @fastest_drift = @task.drift
   }
+}
+
+fn Member.request_after(self, run: PastRun, fallback_period: Span) -> Request {
+  require run.start <= last_tick
+
+  latest = run.start + @wait_after(run.reading, fallback_period)
+  end_of_rest = run.start + @task.cost + @rest
+  Request { latest, asked: max(latest, end_of_rest) }
 }
 
 fn Member.settings_in_force(self) -> Task { Task { ..@task, drift: @fastest_drift } }
@@ -47,12 +58,6 @@ fn Member.wait_after(self, reading: Reading?, fallback_period: Span) -> Int {
 
   last = @most_recent_reading else return fallback_period
   min(@settings_in_force().safe_wait(last), fallback_period)
-}
-
-fn Member.end_of_rest(self, run_start: Tick) -> Int {
-  require run_start <= last_tick
-
-  run_start + @task.cost + @rest
 }
 
 fn alarm_cause(limits: Limits, reading: Reading?, ticks_late: Int) -> Cause? {

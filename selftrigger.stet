@@ -15,7 +15,7 @@ part types, member, specs, laws
 
 import ./task
 import ./timetable {
-  Timetable, count_moved, is_blocked, is_booked, is_fitted_in, is_free, is_plan, last_tick,
+  Booking, Timetable, count_moved, is_blocked, is_booked, is_fitted_in, is_free, is_plan, last_tick,
   none_is_later, runs_except,
 }
 
@@ -135,7 +135,7 @@ pub fn Kernel.add_with_rest(edit self, task: Task, rest: Rest) -> TaskId
 
   id = TaskId.of(@members.size) else fail :out_of_numbers
   booking = @table.add(id, task.cost)
-  add_to_count(edit @bookings_moved, booking.pulled)
+  add_to_count(edit @bookings_moved, booking.moves)
   @members.push(Member { task, fastest_drift: task.drift, rest })
   id
 }
@@ -275,18 +275,32 @@ pub fn Kernel.complete(edit self, run: Run, reading: Reading?) -> Alarm? fails R
   if @next() != run { fail :not_next }
   if run.end() > last_tick { fail :end_of_time }
 
+  last_run = PastRun { start: run.start, reading }
   edit member = @members[run.task]
-  member.record(run, reading)
-  latest = run.start + member.wait_after(reading, @fallback_period)
-  asked = max(latest, member.end_of_rest(run.start))
-
-  booking = @table.rebook_first(asked)
+  member.record(last_run, run.end())
   add_to_count(edit @runs, 1)
-  add_to_count(edit @bookings_moved, booking.moves(asked))
+
+  request = member.request_after(last_run, @fallback_period)
+  booking = @table.rebook_first(request.asked)
+  @judge(run.task, reading, request, booking)
+}
+
+// Counts the moves that a booking took, and raises the alarm, if any, that a run with this reading
+// calls for.
+fn Kernel.judge(
+  edit self,
+  id: TaskId,
+  reading: Reading?,
+  request: Request,
+  booking: Booking,
+) -> Alarm? {
+  require id < @members.size
+
+  add_to_count(edit @bookings_moved, booking.moves)
 
   // The value drifts during a rest too, so a run can be late even at the start that it asked for.
-  cause = try alarm_cause(member.task.limits, reading, booking.start - latest)
-  @raise(run.task, cause)
+  cause = try alarm_cause(@members[id].task.limits, reading, booking.start - request.latest)
+  @raise(id, cause)
 }
 
 fn Kernel.raise(edit self, id: TaskId, cause: Cause) -> Alarm {
@@ -407,17 +421,9 @@ pub fn Kernel.change(edit self, id: TaskId, limits: Limits, drift: Drift) -> Ala
   if drift.is_faster_than(member.fastest_drift) { member.fastest_drift = drift }
 
   :running(History { last_run, .. }) = member.phase else return none
-  latest = last_run.start + member.wait_after(last_run.reading, @fallback_period)
-  asked = max(latest, member.end_of_rest(last_run.start))
-  var start = @table.start_of(id)
-  if start > asked {
-    booking = @table.bring_forward(id, asked)
-    add_to_count(edit @bookings_moved, booking.moves(asked))
-    start = booking.start
-  }
-
-  cause = try alarm_cause(limits, last_run.reading, start - latest)
-  @raise(id, cause)
+  request = member.request_after(last_run, @fallback_period)
+  booking = @table.book_by(id, request.asked)
+  @judge(id, last_run.reading, request, booking)
 }
 
 // Drops a task's booking, and ends the promise that was made for it. It keeps its room in the
@@ -457,7 +463,7 @@ pub fn Kernel.resume(edit self, id: TaskId) fails Refusal {
   if member.phase is not :paused { return }
 
   booking = @table.add(id, member.task.cost)
-  add_to_count(edit @bookings_moved, booking.pulled)
+  add_to_count(edit @bookings_moved, booking.moves)
   @paused_load -= member.task.cost
   member.phase = :starting
 }

@@ -15,25 +15,26 @@ fn Timetable.layout(self) -> Text { @runs.map(run => "{run.task}@{run.start}").j
 
 test "new tasks queue up from now" {
   var table = Timetable.new()
-  for task, cost in [3, 5, 2] { expect table.add(u32(task), cost).pulled == 0 }
+  for task, cost in [3, 5, 2] { expect table.add(u32(task), cost).moves == 0 }
   expect table.layout() == "0@0 1@3 2@8"
   expect table.load == 10
 }
 
 test "a run that fits a gap exactly moves nothing" {
   var table = table_of(5, [(10, 10), (25, 10)])
-  expect table.rebook_first(20) == Booking { start: 20, pulled: 0 }
+  expect table.rebook_first(20) == Booking { start: 20, moves: 0 }
   expect table.layout() == "1@10 0@20 2@25"
 }
 
 test "a run that collides with a later one goes just ahead of it" {
   var table = table_of(5, [(20, 10)])
-  expect table.rebook_first(22) == Booking { start: 15, pulled: 0 }
+  expect table.rebook_first(22) == Booking { start: 15, moves: 1 }
+  expect table.layout() == "0@15 1@20"
 }
 
 test "a collision pulls a chain of runs, as far as the first gap that absorbs it" {
   var table = table_of(5, [(10, 5), (30, 5), (36, 5)])
-  expect table.rebook_first(38) == Booking { start: 38, pulled: 2 }
+  expect table.rebook_first(38) == Booking { start: 38, moves: 2 }
   expect table.layout() == "1@10 2@28 3@33 0@38"
 }
 
@@ -41,7 +42,7 @@ test "a long chain is pulled just far enough, and the runs ahead of it stay put"
   length = each(9, 100, 3000)
   var table = table_of(5, [(100, 10)] + List.filled_by(length, at => (200 + 10 * at, 10)))
   end = 200 + 10 * length
-  expect table.rebook_first(end - 3) == Booking { start: end - 3, pulled: length }
+  expect table.rebook_first(end - 3) == Booking { start: end - 3, moves: length }
 
   chain = List.filled_by(length, at => 197 + 10 * at)
   expect table.runs.map(run => Int(run.start)) == [100] + chain + [end - 3]
@@ -49,13 +50,13 @@ test "a long chain is pulled just far enough, and the runs ahead of it stay put"
 
 test "of two runs that have to end together, the older booking goes first" {
   var table = table_of(5, [(20, 5)])
-  expect table.rebook_first(20) == Booking { start: 20, pulled: 1 }
+  expect table.rebook_first(20) == Booking { start: 20, moves: 1 }
   expect table.layout() == "1@15 0@20"
 }
 
 test "a run that can't be in time gets the soonest start that delays nothing" {
   var table = table_of(5, [(7, 10), (40, 5)])
-  expect table.rebook_first(each(-100, 0, 6, 14)) == Booking { start: 15, pulled: 1 }
+  expect table.rebook_first(each(-100, 0, 6, 14)) == Booking { start: 15, moves: 1 }
   expect table.layout() == "1@5 0@15 2@40"
 }
 
@@ -86,7 +87,7 @@ fn check_rebooking(before: Timetable, asked: Int) {
   expect table.now == first.end() and table.runs[0].start >= table.now
   for at in 1..table.runs.size { expect table.runs[at - 1].end() <= table.runs[at].start }
 
-  expect booking.pulled == others.count(run => not table.runs.has(run))
+  expect booking.moves == others.count(run => not table.runs.has(run)) + Int(booking.start < asked)
   for wanted in others + [Run { ..first, start: max(asked, soonest) }] {
     at = table.runs.find_where(run => run.task == wanted.task) else panic("a run was lost")
     run = table.runs[at]
