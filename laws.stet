@@ -18,8 +18,8 @@ fn nearer_is_never_booked_later(
   _ = after_near.complete(run, near)
   _ = after_far.complete(run, far)
 
-  spec sooner = kernel.start_asked(run, near)
-  spec later = kernel.start_asked(run, far)
+  spec sooner = after_near.start_asked(run.task)
+  spec later = after_far.start_asked(run.task)
   proof task.nearer_never_waits_longer(kernel.members[run.task].task, near, far)
   proof timetable.sooner_is_never_booked_later(kernel.table, sooner, later)
 
@@ -57,11 +57,9 @@ fn nearer_is_never_changed_to_later(
   var after_near = copy near, after_far = copy far
   _ = after_near.change(id, limits, drift) catch _ { return proof_only(true) }
   _ = after_far.change(id, limits, drift)
-  :running(near_history) = after_near.members[id].phase else return proof_only(false)
-  :running(far_history) = after_far.members[id].phase else return proof_only(false)
 
-  spec sooner = after_near.start_asked_again(id, near_history)
-  spec later = after_far.start_asked_again(id, far_history)
+  spec sooner = after_near.start_asked(id)
+  spec later = after_far.start_asked(id)
   spec in_force = after_near.members[id].settings_in_force()
   proof task.nearer_never_waits_longer(in_force, near_reading, far_reading)
   prove sooner <= later
@@ -143,13 +141,13 @@ fn no_plan_beats_complete(
   var after = copy kernel
   alarm = after.complete(run, reading)
 
-  spec latest = kernel.latest_start(run, reading)
+  spec latest = after.latest_start(run.task)
   spec rested = max(start, run.end() + kernel.members[run.task].rest)
   proof timetable.no_plan_does_better(
     kernel.bookings()[1..],
     run.end(),
     Run { ..run, start },
-    kernel.start_asked(run, reading),
+    after.start_asked(run.task),
     plan,
   )
 
@@ -195,16 +193,16 @@ fn no_plan_beats_change(
 
   var after = copy kernel
   alarm = after.change(new.task, limits, drift) catch _ { return proof_only(true) }
-  :running(history) = after.members[new.task].phase else return proof_only(true)
+  if after.members[new.task].phase is not :running(_) { return proof_only(true) }
 
-  spec latest = after.latest_start_again(new.task, history)
-  spec asked = after.start_asked_again(new.task, history)
-  spec rested = max(new.start, history.last_run.start + new.cost + kernel.members[new.task].rest)
+  spec latest = after.latest_start(new.task)
+  spec asked = after.start_asked(new.task)
+  spec rested = max(new.start, after.end_of_rest(new.task))
   spec others = runs_except(kernel.bookings(), new.task)
   proof timetable.no_plan_does_better(others, kernel.now(), new, asked, plan)
 
   proof_only(
-    (if history.last_run.reading is not none and rested <= latest { alarm is none })
+    (if after.last_run(new.task).reading is not none and rested <= latest { alarm is none })
       and every booked in after.bookings() {
         if booked.task == new.task { booked.start <= max(latest, rested) }
       }
@@ -458,8 +456,8 @@ fn a_failed_sensor_never_lengthens_the_wait(
   _ = without.complete(missed, none)
   _ = repeated.complete(missed, reading)
 
-  spec sooner = after.start_asked(missed, none)
-  spec later = after.start_asked(missed, reading)
+  spec sooner = without.start_asked(run.task)
+  spec later = repeated.start_asked(run.task)
   spec member = after.members[run.task]
   proof task.faster_never_waits_longer(member.task, member.fastest_drift, reading)
   proof timetable.sooner_is_never_booked_later(after.table, sooner, later)
@@ -485,7 +483,7 @@ fn no_rest_makes_no_difference(kernel: Kernel, run: Run, reading: Reading?) -> P
   var after = copy kernel
   _ = after.complete(run, reading)
 
-  spec start = kernel.table.start_if_rebooked(kernel.latest_start(run, reading))
+  spec start = kernel.table.start_if_rebooked(after.latest_start(run.task))
   proof_only(after.bookings().has(Run { ..run, start }))
 }
 

@@ -173,103 +173,30 @@ pub fn Kernel.complete(edit self, run: Run, reading: Reading?) -> Alarm? fails R
   }
 
   claim if fails { identical(self, old self) }
-  claim @members.size == old @members.size and @fallback_period == old @fallback_period
-  claim keeps_tasks(old @members, @members)
-  claim every id, member in @members {
-    if id != run.task { member == (old @members)[id] }
-  }
 
-  claim every id, member in @members { member.task == (old @members)[id].task }
-
-  // A reading stands until the same task gets another, and so does the fastest bound since then.
+  // The run is recorded, its task is booked again, and the result is the alarm that's due.
   claim if succeeds {
-    spec was = (old @members)[run.task]
-    @members[run.task].most_recent_reading == (reading else was.most_recent_reading)
-      and @members[run.task].fastest_drift
-        == if reading is none { was.fastest_drift } else { was.task.drift }
-  }
-
-  // The run is kept for `change`. If it's the first, the fixed rate starts with it.
-  claim if succeeds {
-    @members[run.task].phase is :running(history)
-      and history.last_run == PastRun { start: run.start, reading }
-      and if (old @members)[run.task].phase is :starting { history.first_end == run.end() }
-  }
-
-  claim if succeeds {
-    @now() == run.end() and none_is_later((old @bookings())[1..], @bookings())
-  }
-
-  claim if succeeds {
-    every booked in @bookings() {
-      spec gap = booked.start - run.start
-      spec is_in_time = reading is some(value) and gap <= @safe_wait(run.task, value)
-
-      // There's an alarm unless the run is in time, and even then it keeps the fallback rate.
-      if booked.task == run.task {
-        (result is none) == is_in_time and (is_in_time or gap <= @fallback_period)
-      }
-    }
-  }
-
-  // No run is pulled further than it has to be, whether it's the new one or an old one.
-  claim if succeeds {
-    every booked in @bookings() {
-      spec asked = Run { ..run, start: max(@start_asked(run, reading), booked.start) }
-      if booked.task == run.task { is_fitted_in(asked, (old @bookings())[1..], @bookings()) }
-    }
-  }
-
-  // Without a collision, the task gets just the start that it asked for, and nothing else moves.
-  claim if succeeds {
-    spec start = @start_asked(run, reading)
     spec others = (old @bookings())[1..]
-    if is_free(others, run.end(), start, run.cost) {
-      @bookings().has(Run { ..run, start }) and every other in others { @bookings().has(other) }
-    }
+    records_run(old self, self, run, reading)
+      and none_is_later(others, @bookings())
+      and books_afresh(old self, self, run.task, others)
+      and @is_true_answer(run.task, result)
+      and counts_answer(old self, self, run.task, result)
   }
 
-  // An alarm says whose it is, when it was raised, and just what went wrong.
-  claim if succeeds and result is some(alarm) {
-    alarm.task == run.task
-      and alarm.at == run.end()
-      and @is_true_cause(alarm, reading, @latest_start(run, reading))
+  // Even after an alarm, the task keeps the fallback rate.
+  claim if succeeds and result is not none {
+    @table.start_of(run.task) <= run.start + @fallback_period
   }
 
   // A task that can wait for a whole fallback period is never let down.
-  claim if succeeds and reading is some(value) and @safe_wait(run.task, value) >= @fallback_period {
-    result is none
+  claim if succeeds and reading is some(value) {
+    if @members[run.task].task.safe_wait(value) >= @fallback_period { result is none }
   }
 
   // laws.stet uses this to compare the booking with others that could have been made.
   claim if succeeds {
-    spec asked = @start_asked(run, reading)
-    @bookings().has(Run { ..run, start: (old @table).start_if_rebooked(asked) })
-  }
-
-  // The counts go up by just what happened.
-  claim if succeeds {
-    @runs == old @runs + 1
-      and @stopped_fallback_runs == old @stopped_fallback_runs
-      and @alarms == old @alarms + Int(result is not none)
-      and @last_alarm == if result is none { old @last_alarm } else { result }
-  }
-
-  claim if succeeds {
-    spec before = (old @members)[run.task].alarms
-    spec after = @members[run.task].alarms
-    after.count == before.count + Int(result is not none)
-      and after.last == (result else before.last)
-  }
-
-  claim if succeeds {
-    every booked in @bookings() {
-      spec old_moved = count_moved((old @bookings())[1..], @bookings())
-      spec new_moved = Int(booked.start < @start_asked(run, reading))
-      if booked.task == run.task {
-        @bookings_moved == old @bookings_moved + old_moved + new_moved
-      }
-    }
+    @bookings().has(Run { ..run, start: (old @table).start_if_rebooked(@start_asked(run.task)) })
   }
 
   if @next() != run { fail :not_next }
@@ -337,76 +264,31 @@ pub fn Kernel.change(edit self, id: TaskId, limits: Limits, drift: Drift) -> Ala
   }
 
   claim if fails { identical(self, old self) }
-  claim @now() == old @now() and @fallback_period == old @fallback_period
   claim @room_taken() == (old self).room_taken()
   claim none_is_later(old @bookings(), @bookings())
-
-  // The task gets its settings and any alarm, and nothing else about any task changes.
   claim if succeeds {
-    spec was = (old @members)[id]
-    spec member = @members[id]
-    member.task == Task { ..was.task, limits, drift }
-      and member.fastest_drift
-        == (if drift.is_faster_than(was.fastest_drift) { drift } else { was.fastest_drift })
-      and member.rest == was.rest
-      and member.phase == was.phase
-      and member.most_recent_reading == was.most_recent_reading
-      and member.alarms.count == was.alarms.count + Int(result is not none)
-      and member.alarms.last == (result else was.alarms.last)
-      and @members == (old @members).with_item_at(id, member)
+    records_settings(old self, self, id, limits, drift)
+      and counts_answer(old self, self, id, result)
   }
 
+  // The task is booked afresh only if it has a run to judge, and isn't booked by the start that it
+  // now asks for. Otherwise nothing moves.
   claim if succeeds {
-    @runs == old @runs
-      and @stopped_fallback_runs == old @stopped_fallback_runs
-      and @alarms == old @alarms + Int(result is not none)
-      and @last_alarm == (result else old @last_alarm)
-  }
-
-  // With no run to judge, that's all.
-  claim if succeeds and @members[id].phase is not :running(_) {
-    result is none and @bookings() == old @bookings() and @bookings_moved == old @bookings_moved
-  }
-
-  // If the task is already booked by the start that it now asks for, nothing moves.
-  claim if succeeds and @members[id].phase is :running(history) {
-    if (old @table).start_of(id) <= @start_asked_again(id, history) {
+    if @has_run(id) and (old @table).start_of(id) > @start_asked(id) {
+      books_afresh(old self, self, id, runs_except(old @bookings(), id))
+        and @table.start_of(id) == (old @table).start_if_brought_forward(id, @start_asked(id))
+    } else {
       @bookings() == old @bookings() and @bookings_moved == old @bookings_moved
     }
   }
 
-  // Otherwise it's booked, and its moves are counted, by the same rules as in `complete`.
-  claim if succeeds and @members[id].phase is :running(history) {
-    spec asked = @start_asked_again(id, history)
-    spec others = runs_except(old @bookings(), id)
-    every booked in @bookings() {
-      if booked.task == id and (old @table).start_of(id) > asked {
-        booked.start == (old @table).start_if_brought_forward(id, asked)
-          and is_fitted_in(Run { ..booked, start: max(asked, booked.start) }, others, @bookings())
-          and @bookings_moved
-            == old @bookings_moved + count_moved(others, @bookings()) + Int(booked.start < asked)
-          and if is_free(others, @now(), asked, booked.cost) {
-            booked.start == asked and every other in others { @bookings().has(other) }
-          }
-      }
-    }
+  claim if succeeds {
+    if @has_run(id) { @is_true_answer(id, result) } else { result is none }
   }
 
-  // There's an alarm unless the run is in time, and even then it ends within a fallback period.
-  claim if succeeds and @members[id].phase is :running(history) {
-    spec latest = @latest_start_again(id, history)
-    every booked in @bookings() {
-      if booked.task == id {
-        (result is none) == (history.last_run.reading is not none and booked.start <= latest)
-          and (result is none or booked.end() <= @now() + @fallback_period)
-      }
-    }
-  }
-
-  claim if succeeds and result is some(alarm) and @members[id].phase is :running(history) {
-    alarm.task == id
-      and alarm.at == @now()
-      and @is_true_cause(alarm, history.last_run.reading, @latest_start_again(id, history))
+  // Even after an alarm, the task's next run ends within a fallback period.
+  claim if succeeds and result is not none {
+    @table.start_of(id) + @members[id].task.cost <= @now() + @fallback_period
   }
 
   if not @has_task(id) { fail :no_such_task }

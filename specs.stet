@@ -32,9 +32,7 @@ spec fn keeps_tasks(before: [Member], after: [Member]) -> Bool {
 
 // Whether this isn't a first run, and starts before its task's rest is over.
 spec fn Kernel.cuts_rest_short(self, booked: Run) -> Bool {
-  member = @members[booked.task]
-  member.phase is :running(history)
-    and booked.start < history.last_run.start + member.task.cost + member.rest
+  @has_run(booked.task) and booked.start < @end_of_rest(booked.task)
 }
 
 // A run that cuts a rest short either did so before, or has just been pulled there. Then it ends as
@@ -102,8 +100,58 @@ spec fn is_stopped(before: Kernel, after: Kernel, id: TaskId, phase: Phase) -> B
     and after.last_alarm == before.last_alarm
 }
 
-spec fn Kernel.safe_wait(self, id: TaskId, reading: Reading) -> Int {
-  @members[id].task.safe_wait(reading)
+// Whether `after` is `before` with this run done. Its booking and any alarm are left to other
+// terms.
+spec fn records_run(before: Kernel, after: Kernel, run: Run, reading: Reading?) -> Bool {
+  was = before.members[run.task]
+  member = after.members[run.task]
+
+  // A reading stands until the same task gets another, and so does the fastest bound since then.
+  // The run is kept for `change`, and if it's the first, the fixed rate starts with it.
+  after.members == before.members.with_item_at(run.task, member)
+    and member.task == was.task
+    and member.most_recent_reading == (reading else was.most_recent_reading)
+    and member.fastest_drift == (if reading is none { was.fastest_drift } else { was.task.drift })
+    and member.phase is :running(history)
+    and history.last_run == PastRun { start: run.start, reading }
+    and (if was.phase is :starting { history.first_end == run.end() })
+    and after.now() == run.end()
+    and after.fallback_period == before.fallback_period
+    and after.runs == before.runs + 1
+    and after.stopped_fallback_runs == before.stopped_fallback_runs
+}
+
+// Whether `after` is `before` with new settings for one task, again apart from bookings and alarms.
+spec fn records_settings(
+  before: Kernel,
+  after: Kernel,
+  id: TaskId,
+  limits: Limits,
+  drift: Drift,
+) -> Bool {
+  was = before.members[id]
+  member = Member {
+    ..was,
+    task: Task { ..was.task, limits, drift },
+    fastest_drift: if drift.is_faster_than(was.fastest_drift) { drift } else { was.fastest_drift },
+    alarms: after.members[id].alarms,
+  }
+
+  after.members == before.members.with_item_at(id, member)
+    and after.now() == before.now()
+    and after.fallback_period == before.fallback_period
+    and after.runs == before.runs
+    and after.stopped_fallback_runs == before.stopped_fallback_runs
+}
+
+// Whether the task has a run to judge: it's active, and has run since it was added or resumed.
+spec fn Kernel.has_run(self, id: TaskId) -> Bool { @members.get(id)?.phase is some(:running(_)) }
+
+spec fn Kernel.last_run(self, id: TaskId) -> PastRun {
+  require @has_run(id)
+
+  :running(history) = @members[id].phase else never
+  history.last_run
 }
 
 // The safe wait of a reading that has already been taken, by the fastest bound since then.
@@ -111,42 +159,63 @@ spec fn Kernel.wait_in_force(self, id: TaskId, reading: Reading) -> Int {
   Task { ..@members[id].task, drift: @members[id].fastest_drift }.safe_wait(reading)
 }
 
-// The start that a task asks for, when `run` takes this reading.
-spec fn Kernel.start_asked(self, run: Run, reading: Reading?) -> Int {
-  max(@latest_start(run, reading), run.start + run.cost + @members[run.task].rest)
-}
-
-// The start that it would ask for with no rest. After a reading, that's the latest safe one.
-spec fn Kernel.latest_start(self, run: Run, reading: Reading?) -> Int {
-  run.start + match (reading, @members[run.task].most_recent_reading) {
-    (some(value), _) => @safe_wait(run.task, value)
-    (none, some(last)) => min(@wait_in_force(run.task, last), @fallback_period)
+// The start that a task would ask for with no rest. After a reading, that's the latest safe one.
+spec fn Kernel.latest_start(self, id: TaskId) -> Int {
+  run = @last_run(id)
+  run.start + match (run.reading, @members[id].most_recent_reading) {
+    (some(value), _) => @wait_in_force(id, value)
+    (none, some(earlier)) => min(@wait_in_force(id, earlier), @fallback_period)
     (none, none) => @fallback_period
   }
 }
 
-// Whether the alarm says what went wrong, for a run that got this reading and was due by `latest`.
-spec fn Kernel.is_true_cause(self, alarm: Alarm, reading: Reading?, latest: Int) -> Bool {
+spec fn Kernel.end_of_rest(self, id: TaskId) -> Int {
+  @last_run(id).start + @members[id].task.cost + @members[id].rest
+}
+
+spec fn Kernel.start_asked(self, id: TaskId) -> Int { max(@latest_start(id), @end_of_rest(id)) }
+
+// Whether a task has been booked among `others` for the start that it asks for, with the moves
+// counted. No run is pulled further than it has to be, whether it's the new one or an old one.
+// Without a collision, the task gets just that start, and nothing else moves.
+spec fn books_afresh(before: Kernel, after: Kernel, id: TaskId, others: [Run]) -> Bool {
+  asked = after.start_asked(id)
+  runs = after.bookings()
+  every booked in runs {
+    if booked.task == id {
+      is_fitted_in(Run { ..booked, start: max(asked, booked.start) }, others, runs)
+        and after.bookings_moved
+          == before.bookings_moved + count_moved(others, runs) + Int(booked.start < asked)
+        and if is_free(others, after.now(), asked, booked.cost) {
+          booked.start == asked and every other in others { runs.has(other) }
+        }
+    }
+  }
+}
+
+// Whether this is the right answer for a task's last run and its booking. There's an alarm unless
+// that run got a reading and the booking is in time. It says whose it is, when it was raised, and
+// just what went wrong.
+spec fn Kernel.is_true_answer(self, id: TaskId, answer: Alarm?) -> Bool {
+  reading = @last_run(id).reading
+  ticks_late = @table.start_of(id) - @latest_start(id)
+  is_in_time = reading is not none and ticks_late <= 0
+  alarm = answer else return is_in_time
+  if is_in_time or alarm.task != id or alarm.at != @now() { return false }
+
   value = reading else return alarm.cause is :no_reading
-  limits = @members[alarm.task].task.limits
+  limits = @members[id].task.limits
   if value < limits.low or value > limits.high { return alarm.cause is :outside_limits }
 
-  alarm.cause is :late(ticks) and ticks > 0 and every booked in @bookings() {
-    if booked.task == alarm.task { booked.start == latest + ticks }
-  }
+  alarm.cause is :late(ticks) and ticks == ticks_late
 }
 
-// The start that a task's last run asks for, with the settings that are now in force.
-spec fn Kernel.start_asked_again(self, id: TaskId, history: History) -> Int {
-  last_end = history.last_run.start + @members[id].task.cost
-  max(@latest_start_again(id, history), last_end + @members[id].rest)
-}
-
-// The start that it would ask for with no rest.
-spec fn Kernel.latest_start_again(self, id: TaskId, history: History) -> Int {
-  history.last_run.start + match (history.last_run.reading, @members[id].most_recent_reading) {
-    (some(value), _) => @wait_in_force(id, value)
-    (none, some(last)) => min(@wait_in_force(id, last), @fallback_period)
-    (none, none) => @fallback_period
-  }
+// Whether the kernel's record of alarms, and the task's own, have gained just this answer.
+spec fn counts_answer(before: Kernel, after: Kernel, id: TaskId, answer: Alarm?) -> Bool {
+  own_before = before.members[id].alarms
+  own_after = after.members[id].alarms
+  after.alarms == before.alarms + Int(answer is not none)
+    and after.last_alarm == (answer else before.last_alarm)
+    and own_after.count == own_before.count + Int(answer is not none)
+    and own_after.last == (answer else own_before.last)
 }

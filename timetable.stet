@@ -144,6 +144,11 @@ pub fn Timetable.cancel(edit self, task: TaskId) -> Run {
 pub fn Timetable.start_of(self, task: TaskId) -> Tick {
   proved require is_booked(@runs, task)
 
+  // The kernel's claims rely on this as well as its code, so it's pinned down here.
+  claim every run in @runs {
+    if run.task == task { run.start == result }
+  }
+
   @runs[@place_of(task)].start
 }
 
