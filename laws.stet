@@ -422,10 +422,6 @@ fn news_is_never_slept_through(
   )
 }
 
-spec fn stays_inside(limits: Limits, drift: Drift, reading: Int, ticks: Int) -> Bool {
-  drift.amount * ticks <= min(reading - limits.low, limits.high - reading) * drift.per
-}
-
 // A task takes a reading, and then its sensor fails. Any calls may follow that give it no other
 // reading. If its run `missed` then gets none, it's booked no later than if it had got that reading
 // again, and within a fallback period.
@@ -512,12 +508,11 @@ fn a_refused_task_is_never_safe(
 ) -> ProofOnly<Bool> {
   claim succeeds and result
 
-  spec distance = min(reading - task.limits.low, task.limits.high - reading)
   var after = copy kernel
   _ = after.add_with_rest(task, rest) catch refusal {
     return proof_only(
       if refusal is :never_on_time {
-        task.drift.amount * (2 * task.cost + rest) > distance * task.drift.per
+        not stays_inside(task.limits, task.drift, reading, 2 * task.cost + rest)
       }
     )
   }

@@ -13,7 +13,7 @@ must only panic explicitly
 
 part types, member, specs, laws
 
-import ./task
+import ./task { stays_inside }
 import ./timetable {
   Booking, Timetable, count_moved, is_blocked, is_booked, is_fitted_in, is_free, is_plan, last_tick,
   none_is_later, runs_except,

@@ -53,9 +53,20 @@ pub spec fn Drift.allows(self, reading: Int, value: Int, ticks: Int) -> Bool {
   (value - reading).abs() * @per <= @amount * ticks
 }
 
+// How far a value is from the nearer limit. The proofs use this and not `margin`, so that one slip
+// can't change both the code and what's claimed of it.
+pub spec fn distance_to_limit(limits: Limits, value: Int) -> Int {
+  min(value - limits.low, limits.high - value)
+}
+
+// Whether no drift within the bound could take a reading past a limit in this many ticks.
+pub spec fn stays_inside(limits: Limits, drift: Drift, reading: Int, ticks: Int) -> Bool {
+  drift.amount * ticks <= distance_to_limit(limits, reading) * drift.per
+}
+
 // Whether `near` is at least as close to one of the limits as `far` is to either, or is past it.
 pub spec fn Limits.is_nearer(self, near: Int, far: Int) -> Bool {
-  min(near - @low, @high - near) <= min(far - @low, @high - far)
+  distance_to_limit(self, near) <= distance_to_limit(self, far)
 }
 
 pub proof fn nearer_never_waits_longer(task: Task, near: Reading, far: Reading) {
@@ -104,18 +115,12 @@ pub proof fn the_wait_is_safe(task: Task, reading: Reading, value: Int, ticks: I
 
 // With one more tick, the fastest drift would pass a limit.
 pub proof fn the_wait_is_the_longest(task: Task, reading: Reading) {
-  spec ticks = task.safe_wait(reading) + task.cost + 1
-  spec distance = min(reading - task.limits.low, task.limits.high - reading)
-
-  claim task.drift.amount * ticks > distance * task.drift.per
+  claim not stays_inside(task.limits, task.drift, reading, task.safe_wait(reading) + task.cost + 1)
 }
 
 // Even a negative wait is exact, so a `late` alarm never makes a delay look shorter than it is.
 pub proof fn a_shortfall_is_never_understated(task: Task, reading: Reading) {
   require task.limits.low <= reading <= task.limits.high
 
-  spec ticks = task.safe_wait(reading) + task.cost
-  spec distance = min(reading - task.limits.low, task.limits.high - reading)
-
-  claim task.drift.amount * ticks <= distance * task.drift.per
+  claim stays_inside(task.limits, task.drift, reading, task.safe_wait(reading) + task.cost)
 }
