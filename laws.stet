@@ -1,295 +1,9 @@
-// This file is only here for its proofs.
+// The rules that span several calls, or compare a call with what could have been done. Each law
+// makes the real calls, and claims that its answer is true. This file is only here for its proofs.
 
 part of selftrigger
 
-// Collisions, alarms and rests can't undo the order of two safe waits: the run that's booked for
-// the nearer reading is never the later one.
-fn nearer_is_never_booked_later(
-  kernel: Kernel,
-  run: Run,
-  near: Reading,
-  far: Reading,
-) -> ProofOnly<Bool> {
-  proved require kernel.next() == run and run.end() <= last_tick
-  proved require kernel.members[run.task].task.limits.is_nearer(near, far)
-  claim succeeds and result
-
-  var after_near = copy kernel, after_far = copy kernel
-  _ = after_near.complete(run, near)
-  _ = after_far.complete(run, far)
-
-  spec sooner = after_near.start_asked(run.task)
-  spec later = after_far.start_asked(run.task)
-  proof task.nearer_never_waits_longer(kernel.members[run.task].task, near, far)
-  proof timetable.sooner_is_never_booked_later(kernel.table, sooner, later)
-
-  proof_only(
-    every for_near in after_near.bookings() {
-      every for_far in after_far.bookings() {
-        if for_near.task == run.task and for_far.task == run.task {
-          for_near.start <= for_far.start
-        }
-      }
-    }
-  )
-}
-
-// The same change judges a task's last run in two kernels, and its reading is nearer the new limits
-// in one. That one never asks for the later start. With the same other bookings it never gets the
-// later one either, unless the farther reading was already booked earlier and just stays there.
-fn nearer_is_never_changed_to_later(
-  near: Kernel,
-  far: Kernel,
-  id: TaskId,
-  near_reading: Reading,
-  far_reading: Reading,
-  limits: Limits,
-  drift: Drift,
-) -> ProofOnly<Bool> {
-  proved require near.now() == far.now() and near.fallback_period == far.fallback_period
-  proved require id < near.members.size and id < far.members.size
-  proved require are_alike_but_for_readings(near.members[id], far.members[id])
-  proved require near.members[id].judged_reading() == near_reading
-  proved require far.members[id].judged_reading() == far_reading
-  proved require limits.is_nearer(near_reading, far_reading)
-  claim succeeds and result
-
-  var after_near = copy near, after_far = copy far
-  _ = after_near.change(id, limits, drift) catch _ { return proof_only(true) }
-  _ = after_far.change(id, limits, drift)
-
-  spec sooner = after_near.start_asked(id)
-  spec later = after_far.start_asked(id)
-  spec in_force = after_near.members[id].settings_in_force()
-  proof task.nearer_never_waits_longer(in_force, near_reading, far_reading)
-  prove sooner <= later
-
-  // Each run stays where it was, or is brought forward.
-  spec near_was = near.table.start_of(id)
-  spec far_was = far.table.start_of(id)
-  spec near_lands = if near_was <= sooner {
-    near_was
-  } else {
-    near.table.start_if_brought_forward(id, sooner)
-  }
-
-  spec far_lands = if far_was <= later {
-    far_was
-  } else {
-    far.table.start_if_brought_forward(id, later)
-  }
-
-  prove every booked in after_near.bookings() {
-    if booked.task == id { booked.start == near_lands and booked.start <= near_was }
-  }
-
-  prove every booked in after_far.bookings() {
-    if booked.task == id { booked.start == far_lands }
-  }
-
-  spec has_same_others = runs_except(near.bookings(), id) == runs_except(far.bookings(), id)
-  prove if has_same_others and later < far_was { near_lands <= far_lands } by {
-    timetable.sooner_is_never_brought_forward_later(near.table, far.table, id, sooner, later)
-  }
-
-  proof_only(
-    sooner <= later and every for_near in after_near.bookings() {
-      every for_far in after_far.bookings() {
-        if has_same_others and for_near.task == id and for_far.task == id {
-          for_near.start <= for_far.start or (far_was < near_was and for_far.start == far_was)
-        }
-      }
-    }
-  )
-}
-
-// The reading that a change goes by: the last run's, or the most recent one if that got none.
-spec fn Member.judged_reading(self) -> Reading? {
-  if @phase is :running(history) {
-    history.last_run.reading else @most_recent_reading
-  } else {
-    none
-  }
-}
-
-// They have the same settings and last ran at the same tick. Both got a reading then, or neither.
-spec fn are_alike_but_for_readings(near: Member, far: Member) -> Bool {
-  near.task == far.task
-    and near.fastest_drift == far.fastest_drift
-    and near.rest == far.rest
-    and near.phase is :running(near_history)
-    and far.phase is :running(far_history)
-    and near_history.last_run.start == far_history.last_run.start
-    and (near_history.last_run.reading is none) == (far_history.last_run.reading is none)
-}
-
-// Take any way of booking the task again, at `start`, with the other runs in any order but none of
-// them later. If that and the end of the rest would both be in time, so is the kernel's booking,
-// and a reading raises no alarm. If it's after the start that the task asks for, the kernel's is no
-// later.
-fn no_plan_beats_complete(
-  kernel: Kernel,
-  run: Run,
-  reading: Reading?,
-  start: Tick,
-  plan: [Run],
-) -> ProofOnly<Bool> {
-  proved require kernel.next() == run and run.end() <= last_tick
-  proved require is_plan(plan, kernel.bookings()[1..], Run { ..run, start }, run.end())
-  claim succeeds and result
-
-  var after = copy kernel
-  alarm = after.complete(run, reading)
-
-  spec latest = after.latest_start(run.task)
-  spec rested = max(start, run.end() + kernel.members[run.task].rest)
-  proof timetable.no_plan_does_better(
-    kernel.bookings()[1..],
-    run.end(),
-    Run { ..run, start },
-    after.start_asked(run.task),
-    plan,
-  )
-
-  proof_only(
-    (if reading is not none and rested <= latest { alarm is none })
-      and every booked in after.bookings() {
-        if booked.task == run.task { booked.start <= max(latest, rested) }
-      }
-  )
-}
-
-// No way of making room for a new task would let its first run start sooner.
-fn no_plan_beats_add(kernel: Kernel, task: Task, first: Run, plan: [Run]) -> ProofOnly<Bool> {
-  proved require kernel.room_taken() + task.cost <= kernel.fallback_period
-  proved require task.can_be_on_time() and kernel.members.size <= TaskId.max_value()
-  proved require first.cost == task.cost and is_plan(plan, kernel.bookings(), first, kernel.now())
-  claim succeeds and result
-
-  var after = copy kernel
-  id = after.add(task)
-
-  proof timetable.no_plan_does_better(kernel.bookings(), kernel.now(), first, kernel.now(), plan)
-
-  proof_only(
-    every booked in after.bookings() {
-      if booked.task == id { booked.start <= first.start }
-    }
-  )
-}
-
-// When a change judges a run again, no plan that books its task at `new` does better either.
-fn no_plan_beats_change(
-  kernel: Kernel,
-  limits: Limits,
-  drift: Drift,
-  new: Run,
-  plan: [Run],
-) -> ProofOnly<Bool> {
-  proved require kernel.state_of(new.task) == :active
-  proved require new.cost == kernel.members[new.task].task.cost
-  proved require is_plan(plan, runs_except(kernel.bookings(), new.task), new, kernel.now())
-  claim result
-
-  var after = copy kernel
-  alarm = after.change(new.task, limits, drift) catch _ { return proof_only(true) }
-  if after.members[new.task].phase is not :running(_) { return proof_only(true) }
-
-  spec latest = after.latest_start(new.task)
-  spec asked = after.start_asked(new.task)
-  spec rested = max(new.start, after.end_of_rest(new.task))
-  spec others = runs_except(kernel.bookings(), new.task)
-  proof timetable.no_plan_does_better(others, kernel.now(), new, asked, plan)
-
-  proof_only(
-    (if after.last_run(new.task).reading is not none and rested <= latest { alarm is none })
-      and every booked in after.bookings() {
-        if booked.task == new.task { booked.start <= max(latest, rested) }
-      }
-  )
-}
-
-// A paused task can always be resumed. Its run then ends within a fallback period, and no way of
-// making room for it would let it start sooner.
-fn no_plan_beats_resume(kernel: Kernel, first: Run, plan: [Run]) -> ProofOnly<Bool> {
-  proved require kernel.state_of(first.task) == :paused
-  proved require first.cost == kernel.members[first.task].task.cost
-  proved require is_plan(plan, kernel.bookings(), first, kernel.now())
-  claim succeeds and result
-
-  var after = copy kernel
-  after.resume(first.task)
-
-  proof timetable.no_plan_does_better(kernel.bookings(), kernel.now(), first, kernel.now(), plan)
-
-  proof_only(
-    any booked in after.bookings() {
-      booked.task == first.task
-        and booked.start <= first.start
-        and booked.end() <= kernel.now() + kernel.fallback_period
-    }
-  )
-}
-
-// Every call that can change a kernel. Add any new one here, so that the next laws cover it.
-type Call =
-  | add(Task)
-  | add_with_rest(Task, Rest)
-  | complete(Run, Reading?)
-  | idle_until(Int)
-  | change(TaskId, Limits, Drift)
-  | pause(TaskId)
-  | resume(TaskId)
-  | remove(TaskId)
-
-fn Kernel.make(edit self, call: Call) -> Alarm? {
-  match call {
-    :add(task) => _ = @add(task)
-    :add_with_rest(task, rest) => _ = @add_with_rest(task, rest)
-    :complete(run, reading) => return @complete(run, reading)
-    :idle_until(time) => @idle_until(time)
-    :change(id, limits, drift) => return @change(id, limits, drift)
-    :pause(id) => @pause(id)
-    :resume(id) => @resume(id)
-    :remove(id) => @remove(id)
-  }
-
-  none
-}
-
-// Whether the call completes a run of this task, or changes, pauses or removes it.
-fn Call.ends_promise_to(self, id: TaskId) -> Bool {
-  match self {
-    :complete(run, _) => run.task == id
-    :change(other, _, _) | :pause(other) | :remove(other) => other == id
-    :add(_) | :add_with_rest(_, _) | :idle_until(_) | :resume(_) => false
-  }
-}
-
-fn Call.gives_reading_to(self, id: TaskId) -> Bool {
-  self is :complete(run, some(_)) and run.task == id
-}
-
-// Whatever a caller asks of a kernel, it's done or refused, and the controller keeps running.
-fn no_call_panics(take kernel: Kernel, call: Call) -> Report {
-  claim never panics except [count_overflowed]
-
-  _ = kernel.make(call)
-  kernel.report()
-}
-
-// Makes any calls, even ones that are refused, up to and including the one that ends a promise.
-fn Kernel.make_while_promised(edit self, promised: Run, calls: [Call]) {
-  proved require any booked in @bookings() { timetable.is_no_later(booked, promised) }
-  claim @now() <= promised.end()
-
-  for call in calls {
-    invariant any booked in @bookings() { timetable.is_no_later(booked, promised) }
-
-    _ = @make(call) catch _ { continue }
-    if call.ends_promise_to(promised.task) { break }
-  }
-}
+// ---- Safety ----
 
 // A task takes a reading and gets no alarm. Any calls may follow, until the task's next run has
 // been completed, or it's changed, paused or removed. If the value could have drifted to `value` by
@@ -422,6 +136,137 @@ fn news_is_never_slept_through(
   )
 }
 
+// Whatever a caller asks of a kernel, it's done or refused, and the controller keeps running.
+fn no_call_panics(take kernel: Kernel, call: Call) -> Report {
+  claim never panics except [count_overflowed]
+
+  _ = kernel.make(call)
+  kernel.report()
+}
+
+// ---- Less margin never earns a longer wait ----
+
+// Collisions, alarms and rests can't undo the order of two safe waits: the run that's booked for
+// the nearer reading is never the later one.
+fn nearer_is_never_booked_later(
+  kernel: Kernel,
+  run: Run,
+  near: Reading,
+  far: Reading,
+) -> ProofOnly<Bool> {
+  proved require kernel.next() == run and run.end() <= last_tick
+  proved require kernel.members[run.task].task.limits.is_nearer(near, far)
+  claim succeeds and result
+
+  var after_near = copy kernel, after_far = copy kernel
+  _ = after_near.complete(run, near)
+  _ = after_far.complete(run, far)
+
+  spec sooner = after_near.start_asked(run.task)
+  spec later = after_far.start_asked(run.task)
+  proof task.nearer_never_waits_longer(kernel.members[run.task].task, near, far)
+  proof timetable.sooner_is_never_booked_later(kernel.table, sooner, later)
+
+  proof_only(
+    every for_near in after_near.bookings() {
+      every for_far in after_far.bookings() {
+        if for_near.task == run.task and for_far.task == run.task {
+          for_near.start <= for_far.start
+        }
+      }
+    }
+  )
+}
+
+// The same change judges a task's last run in two kernels, and its reading is nearer the new limits
+// in one. That one never asks for the later start. With the same other bookings it never gets the
+// later one either, unless the farther reading was already booked earlier and just stays there.
+fn nearer_is_never_changed_to_later(
+  near: Kernel,
+  far: Kernel,
+  id: TaskId,
+  near_reading: Reading,
+  far_reading: Reading,
+  limits: Limits,
+  drift: Drift,
+) -> ProofOnly<Bool> {
+  proved require near.now() == far.now() and near.fallback_period == far.fallback_period
+  proved require id < near.members.size and id < far.members.size
+  proved require are_alike_but_for_readings(near.members[id], far.members[id])
+  proved require near.members[id].judged_reading() == near_reading
+  proved require far.members[id].judged_reading() == far_reading
+  proved require limits.is_nearer(near_reading, far_reading)
+  claim succeeds and result
+
+  var after_near = copy near, after_far = copy far
+  _ = after_near.change(id, limits, drift) catch _ { return proof_only(true) }
+  _ = after_far.change(id, limits, drift)
+
+  spec sooner = after_near.start_asked(id)
+  spec later = after_far.start_asked(id)
+  spec in_force = after_near.members[id].settings_in_force()
+  proof task.nearer_never_waits_longer(in_force, near_reading, far_reading)
+  prove sooner <= later
+
+  // Each run stays where it was, or is brought forward.
+  spec near_was = near.table.start_of(id)
+  spec far_was = far.table.start_of(id)
+  spec near_lands = if near_was <= sooner {
+    near_was
+  } else {
+    near.table.start_if_brought_forward(id, sooner)
+  }
+
+  spec far_lands = if far_was <= later {
+    far_was
+  } else {
+    far.table.start_if_brought_forward(id, later)
+  }
+
+  prove every booked in after_near.bookings() {
+    if booked.task == id { booked.start == near_lands and booked.start <= near_was }
+  }
+
+  prove every booked in after_far.bookings() {
+    if booked.task == id { booked.start == far_lands }
+  }
+
+  spec has_same_others = runs_except(near.bookings(), id) == runs_except(far.bookings(), id)
+  prove if has_same_others and later < far_was { near_lands <= far_lands } by {
+    timetable.sooner_is_never_brought_forward_later(near.table, far.table, id, sooner, later)
+  }
+
+  proof_only(
+    sooner <= later and every for_near in after_near.bookings() {
+      every for_far in after_far.bookings() {
+        if has_same_others and for_near.task == id and for_far.task == id {
+          for_near.start <= for_far.start or (far_was < near_was and for_far.start == far_was)
+        }
+      }
+    }
+  )
+}
+
+// The reading that a change goes by: the last run's, or the most recent one if that got none.
+spec fn Member.judged_reading(self) -> Reading? {
+  if @phase is :running(history) {
+    history.last_run.reading else @most_recent_reading
+  } else {
+    none
+  }
+}
+
+// They have the same settings and last ran at the same tick. Both got a reading then, or neither.
+spec fn are_alike_but_for_readings(near: Member, far: Member) -> Bool {
+  near.task == far.task
+    and near.fastest_drift == far.fastest_drift
+    and near.rest == far.rest
+    and near.phase is :running(near_history)
+    and far.phase is :running(far_history)
+    and near_history.last_run.start == far_history.last_run.start
+    and (near_history.last_run.reading is none) == (far_history.last_run.reading is none)
+}
+
 // A task takes a reading, and then its sensor fails. Any calls may follow that give it no other
 // reading. If its run `missed` then gets none, it's booked no later than if it had got that reading
 // again, and within a fallback period.
@@ -469,6 +314,116 @@ fn a_failed_sensor_never_lengthens_the_wait(
   )
 }
 
+// ---- No other way of booking does better ----
+
+// Take any way of booking the task again, at `start`, with the other runs in any order but none of
+// them later. If that and the end of the rest would both be in time, so is the kernel's booking,
+// and a reading raises no alarm. If it's after the start that the task asks for, the kernel's is no
+// later.
+fn no_plan_beats_complete(
+  kernel: Kernel,
+  run: Run,
+  reading: Reading?,
+  start: Tick,
+  plan: [Run],
+) -> ProofOnly<Bool> {
+  proved require kernel.next() == run and run.end() <= last_tick
+  proved require is_plan(plan, kernel.bookings()[1..], Run { ..run, start }, run.end())
+  claim succeeds and result
+
+  var after = copy kernel
+  alarm = after.complete(run, reading)
+
+  spec latest = after.latest_start(run.task)
+  spec rested = max(start, run.end() + kernel.members[run.task].rest)
+  proof timetable.no_plan_does_better(
+    kernel.bookings()[1..],
+    run.end(),
+    Run { ..run, start },
+    after.start_asked(run.task),
+    plan,
+  )
+
+  proof_only(
+    (if reading is not none and rested <= latest { alarm is none })
+      and every booked in after.bookings() {
+        if booked.task == run.task { booked.start <= max(latest, rested) }
+      }
+  )
+}
+
+// When a change judges a run again, no plan that books its task at `new` does better either.
+fn no_plan_beats_change(
+  kernel: Kernel,
+  limits: Limits,
+  drift: Drift,
+  new: Run,
+  plan: [Run],
+) -> ProofOnly<Bool> {
+  proved require kernel.state_of(new.task) == :active
+  proved require new.cost == kernel.members[new.task].task.cost
+  proved require is_plan(plan, runs_except(kernel.bookings(), new.task), new, kernel.now())
+  claim result
+
+  var after = copy kernel
+  alarm = after.change(new.task, limits, drift) catch _ { return proof_only(true) }
+  if after.members[new.task].phase is not :running(_) { return proof_only(true) }
+
+  spec latest = after.latest_start(new.task)
+  spec asked = after.start_asked(new.task)
+  spec rested = max(new.start, after.end_of_rest(new.task))
+  spec others = runs_except(kernel.bookings(), new.task)
+  proof timetable.no_plan_does_better(others, kernel.now(), new, asked, plan)
+
+  proof_only(
+    (if after.last_run(new.task).reading is not none and rested <= latest { alarm is none })
+      and every booked in after.bookings() {
+        if booked.task == new.task { booked.start <= max(latest, rested) }
+      }
+  )
+}
+
+// No way of making room for a new task would let its first run start sooner.
+fn no_plan_beats_add(kernel: Kernel, task: Task, first: Run, plan: [Run]) -> ProofOnly<Bool> {
+  proved require kernel.room_taken() + task.cost <= kernel.fallback_period
+  proved require task.can_be_on_time() and kernel.members.size <= TaskId.max_value()
+  proved require first.cost == task.cost and is_plan(plan, kernel.bookings(), first, kernel.now())
+  claim succeeds and result
+
+  var after = copy kernel
+  id = after.add(task)
+
+  proof timetable.no_plan_does_better(kernel.bookings(), kernel.now(), first, kernel.now(), plan)
+
+  proof_only(
+    every booked in after.bookings() {
+      if booked.task == id { booked.start <= first.start }
+    }
+  )
+}
+
+// A paused task can always be resumed. Its run then ends within a fallback period, and no way of
+// making room for it would let it start sooner.
+fn no_plan_beats_resume(kernel: Kernel, first: Run, plan: [Run]) -> ProofOnly<Bool> {
+  proved require kernel.state_of(first.task) == :paused
+  proved require first.cost == kernel.members[first.task].task.cost
+  proved require is_plan(plan, kernel.bookings(), first, kernel.now())
+  claim succeeds and result
+
+  var after = copy kernel
+  after.resume(first.task)
+
+  proof timetable.no_plan_does_better(kernel.bookings(), kernel.now(), first, kernel.now(), plan)
+
+  proof_only(
+    any booked in after.bookings() {
+      booked.task == first.task
+        and booked.start <= first.start
+        and booked.end() <= kernel.now() + kernel.fallback_period
+    }
+  )
+}
+
 // A task with no rest is booked just as if it had asked for its latest start, even one that's
 // before the end of its run.
 fn no_rest_makes_no_difference(kernel: Kernel, run: Run, reading: Reading?) -> ProofOnly<Bool> {
@@ -482,6 +437,8 @@ fn no_rest_makes_no_difference(kernel: Kernel, run: Run, reading: Reading?) -> P
   spec start = kernel.table.start_if_rebooked(after.latest_start(run.task))
   proof_only(after.bookings().has(Run { ..run, start }))
 }
+
+// ---- Which tasks are accepted ----
 
 // A task that's accepted has a reading that gets it booked in time, at least when it's alone.
 fn an_accepted_task_can_be_on_time(kernel: Kernel, task: Task, rest: Rest) -> ProofOnly<Bool> {
@@ -519,6 +476,8 @@ fn a_refused_task_is_never_safe(
 
   proof_only(true)
 }
+
+// ---- The report ----
 
 // Whatever calls a new kernel gets, its report has for each task just the alarms that `complete`
 // and `change` returned for it.

@@ -11,7 +11,7 @@
 pub module
 must only panic explicitly
 
-part types, member, specs, laws
+part types, member, specs, laws, proofs/calls
 
 import ./task { stays_inside }
 import ./timetable {
@@ -212,36 +212,6 @@ pub fn Kernel.complete(edit self, run: Run, reading: Reading?) -> Alarm? fails R
   @judge(run.task, reading, request, booking)
 }
 
-// Counts the moves that a booking took, and raises the alarm, if any, that a run with this reading
-// calls for.
-fn Kernel.judge(
-  edit self,
-  id: TaskId,
-  reading: Reading?,
-  request: Request,
-  booking: Booking,
-) -> Alarm? {
-  require id < @members.size
-
-  add_to_count(edit @bookings_moved, booking.moves)
-
-  // The value drifts during a rest too, so a run can be late even at the start that it asked for.
-  cause = try alarm_cause(@members[id].task.limits, reading, booking.start - request.latest)
-  @raise(id, cause)
-}
-
-fn Kernel.raise(edit self, id: TaskId, cause: Cause) -> Alarm {
-  require id < @members.size
-
-  alarm = Alarm { task: id, at: @table.now, cause }
-  add_to_count(edit @alarms, 1)
-  @last_alarm = alarm
-  edit own = @members[id].alarms
-  add_to_count(edit own.count, 1)
-  own.last = alarm
-  alarm
-}
-
 // Gives a task new limits and a new drift bound. A slower bound only applies from its next reading.
 //
 // Its last run is then judged again. If it isn't booked by the start that it would have asked for
@@ -365,10 +335,6 @@ pub fn Kernel.remove(edit self, id: TaskId) fails Refusal {
   @members[id].phase = :removed
 }
 
-fn Kernel.has_task(self, id: TaskId) -> Bool {
-  id < @members.size and @members[id].phase is not :removed
-}
-
 // Moves the clock on while nothing runs. The calls that are made between runs act at `now()`, so
 // call this first, or they may book a run in time that has already been slept through.
 pub fn Kernel.idle_until(edit self, time: Int) fails Refusal {
@@ -418,4 +384,38 @@ pub fn Kernel.report(self) -> Report {
     task_alarms: @members.map(member => member.alarms),
     task_states: @members.map(member => member.phase.state()),
   }
+}
+
+fn Kernel.has_task(self, id: TaskId) -> Bool {
+  id < @members.size and @members[id].phase is not :removed
+}
+
+// Counts the moves that a booking took, and raises the alarm, if any, that a run with this reading
+// calls for.
+fn Kernel.judge(
+  edit self,
+  id: TaskId,
+  reading: Reading?,
+  request: Request,
+  booking: Booking,
+) -> Alarm? {
+  require id < @members.size
+
+  add_to_count(edit @bookings_moved, booking.moves)
+
+  // The value drifts during a rest too, so a run can be late even at the start that it asked for.
+  cause = try alarm_cause(@members[id].task.limits, reading, booking.start - request.latest)
+  @raise(id, cause)
+}
+
+fn Kernel.raise(edit self, id: TaskId, cause: Cause) -> Alarm {
+  require id < @members.size
+
+  alarm = Alarm { task: id, at: @table.now, cause }
+  add_to_count(edit @alarms, 1)
+  @last_alarm = alarm
+  edit own = @members[id].alarms
+  add_to_count(edit own.count, 1)
+  own.last = alarm
+  alarm
 }
