@@ -1,11 +1,11 @@
 // Its value drifts by one unit a tick, so a low reading is also the ticks until it could pass 0.
-fn task_costing(cost: Span) -> Task {
-  Task { limits: Limits { low: 0, high: 10_000 }, drift: Drift { amount: 1, per: 1 }, cost }
+fn task_costing(cost: Span, high: Reading = 10_000) -> Task {
+  Task { limits: Limits { low: 0, high }, drift: Drift { amount: 1, per: 1 }, cost }
 }
 
-fn kernel_with(fallback_period: Span, costs: [Int]) -> Kernel {
+fn kernel_with(fallback_period: Span, costs: [Int], high: Reading = 10_000) -> Kernel {
   var kernel = Kernel.new(fallback_period)
-  for cost in costs { _ = kernel.add(task_costing(cost)) }
+  for cost in costs { _ = kernel.add(task_costing(cost, high)) }
   kernel
 }
 
@@ -17,15 +17,23 @@ fn heater_kernel() -> Kernel {
   kernel
 }
 
-const small_task = Task {
-  limits: Limits { low: 0, high: 100 },
-  drift: Drift { amount: 1, per: 1 },
-  cost: 10,
+const level = Task {
+  limits: Limits { low: -5000, high: 5000 },
+  drift: Drift { amount: 100, per: 1000 },
+  cost: 200,
 }
 
-fn small_kernel(task_count: Int) -> Kernel {
-  var kernel = Kernel.new(100)
-  for _ in 0..task_count { _ = kernel.add(small_task) }
+fn level_kernel() -> Kernel {
+  var kernel = Kernel.new(5000)
+  _ = kernel.add_with_rest(level, 1800)
+  kernel
+}
+
+// The level has read 0, and is asleep at tick 1,000.
+fn sleeping_level() -> Kernel {
+  var kernel = level_kernel()
+  expect kernel.step(0) is none and kernel.layout() == "0@49800"
+  kernel.idle_until(1000)
   kernel
 }
 
@@ -34,6 +42,19 @@ fn Kernel.step(edit self, reading: Reading?) -> Alarm? {
 }
 
 fn Kernel.layout(self) -> Text { @bookings().map(run => "{run.task}@{run.start}").join(" ") }
+
+// These two change one setting, and keep the other.
+fn Kernel.set_limits(edit self, id: TaskId, low: Reading, high: Reading) -> Alarm? {
+  @change(id, Limits { low, high }, @members[id].task.drift)
+}
+
+fn Kernel.set_drift(edit self, id: TaskId, drift: Drift) -> Alarm? {
+  @change(id, @members[id].task.limits, drift)
+}
+
+fn per_minute(amount: Reading) -> Drift { Drift { amount, per: 60_000 } }
+
+fn per_second(amount: Reading) -> Drift { Drift { amount, per: 1000 } }
 
 test "a task books itself to finish just as its value could reach a limit" {
   var kernel = kernel_with(100, [10])
@@ -49,26 +70,26 @@ test "tasks are accepted until they fill the fallback period" {
   expect kernel.layout() == "0@0 1@10 2@25"
 }
 
-fn small_task_within(low: Reading, high: Reading) -> Task {
-  Task { ..small_task, limits: Limits { low, high } }
-}
-
 test "a task is refused if its best reading is a tick late, and accepted if it's just in time" {
   var kernel = Kernel.new(100)
-  expect kernel.add(small_task_within(0, 39)) fails :never_on_time
-  expect kernel.add(small_task_within(0, 40)) == 0
+  expect kernel.add(task_costing(10, high: 39)) fails :never_on_time
+  expect kernel.add(task_costing(10, high: 40)) == 0
   expect kernel.step(20) is none
   expect kernel.layout() == "0@10"
 
   report = kernel.report()
-  expect kernel.add(Task { ..small_task_within(0, 39), cost: 91 }) fails :no_fallback_room
-  expect kernel.add(Task { ..small_task_within(5, 5), cost: 1 }) fails :never_on_time
+  expect kernel.add(task_costing(91, high: 39)) fails :no_fallback_room
+  expect kernel.add(Task {
+    ..task_costing(1),
+    limits: Limits { low: 5, high: 5 },
+  }) fails :never_on_time
+
   expect kernel.layout() == "0@10" and kernel.report() == report
 }
 
 test "a task that can be on time alone is accepted, even where it will be late" {
   var kernel = kernel_with(100, [90])
-  expect kernel.add(small_task_within(0, 40)) == 1
+  expect kernel.add(task_costing(10, high: 40)) == 1
   expect kernel.step(190) is none
   expect kernel.step(20) == Alarm { task: 1, at: 100, cause: :late(90) }
 }
@@ -115,7 +136,7 @@ test "a missed reading raises just no_reading, even if its wait can't be met" {
 }
 
 test "each task keeps its own last reading, and those waits collide like any other" {
-  var kernel = small_kernel(2)
+  var kernel = kernel_with(100, [10, 10], high: 100)
   expect kernel.step(40) is none
   expect kernel.step(35) is none
   expect kernel.step(none) == Alarm { task: 0, at: 35, cause: :no_reading }
@@ -127,7 +148,7 @@ test "each task keeps its own last reading, and those waits collide like any oth
 }
 
 test "a reading stands through a long outage, and a refused call doesn't replace it" {
-  var kernel = small_kernel(1)
+  var kernel = kernel_with(100, [10], high: 100)
   first = kernel.next() else panic("there's a task")
   expect kernel.complete(first, 30) is none
   expect kernel.complete(first, 50) fails :not_next
@@ -297,7 +318,7 @@ test "a steady task saves runs, and a hurried one spends them" {
 }
 
 test "a task's fixed rate starts with its first run, and not when it's added" {
-  var kernel = small_kernel(2)
+  var kernel = kernel_with(100, [10, 10], high: 100)
   expect kernel.report().fallback_runs == 0
   expect kernel.step(50) is none and kernel.report().fallback_runs == 1
   expect kernel.step(50) is none and kernel.report().fallback_runs == 2
@@ -334,7 +355,7 @@ test "the report counts old and new bookings that moved, and keeps the last alar
 }
 
 test "one task's alarm doesn't hide another's, and a good run doesn't clear it" {
-  var kernel = small_kernel(3)
+  var kernel = kernel_with(100, [10, 10, 10], high: 100)
   outside = Alarm { task: 0, at: 10, cause: :outside_limits }
   missed = Alarm { task: 1, at: 20, cause: :no_reading }
   expect kernel.step(101) == outside
@@ -353,7 +374,7 @@ test "one task's alarm doesn't hide another's, and a good run doesn't clear it" 
 }
 
 test "a report stays as it was, while a task's count grows and its last alarm is replaced" {
-  var kernel = small_kernel(1)
+  var kernel = kernel_with(100, [10], high: 100)
   first = kernel.step(101)
   earlier = kernel.report()
   second = kernel.step(none)
@@ -402,9 +423,9 @@ test "a paused task has no booking and saves no runs, until its first run after 
 }
 
 test "a first run that's pulled into freed room counts from where it really happens" {
-  var kernel = small_kernel(3)
+  var kernel = kernel_with(100, [10, 10, 10], high: 100)
   kernel.pause(0)
-  expect kernel.add(Task { ..small_task, cost: 15 }) == 3
+  expect kernel.add(task_costing(15, high: 100)) == 3
   expect kernel.layout() == "1@0 2@10 3@20" and kernel.report().bookings_moved == 2
   expect kernel.step(50) is none
   expect kernel.report().runs == 1 and kernel.report().runs_saved() == 0
@@ -421,14 +442,14 @@ test "a paused task keeps its room, so it can be resumed in a kernel that has si
 }
 
 test "a run that was next can't be completed once its task is paused" {
-  var kernel = small_kernel(2)
+  var kernel = kernel_with(100, [10, 10], high: 100)
   run = kernel.next() else panic("there are tasks")
   kernel.pause(0)
   expect kernel.complete(run, 50) fails :not_next
 }
 
 test "a task can be paused and resumed at the clock's last tick" {
-  var kernel = small_kernel(1)
+  var kernel = kernel_with(100, [10], high: 100)
   kernel.pause(0)
   kernel.idle_until(last_tick)
   kernel.resume(0)
@@ -437,7 +458,7 @@ test "a task can be paused and resumed at the clock's last tick" {
 
 test "a removal frees a task's room, but not its number or its alarms" {
   var kernel = Kernel.new(100)
-  task = Task { ..small_task_within(0, 1000), cost: 60 }
+  task = task_costing(60, high: 1000)
   expect kernel.add(task) == 0
   alarm = kernel.step(1001)
   kernel.pause(0)
@@ -467,28 +488,18 @@ test "a fixed rate stops once, and keeps a run that ends just then" {
 }
 
 test "a number that was removed or never issued is refused, and changes nothing" {
-  var kernel = small_kernel(2)
+  var kernel = kernel_with(100, [10, 10], high: 100)
   kernel.remove(1)
   report = kernel.report()
   id = each(u32(1), 2, u32.max_value())
-  expect kernel.change(id, small_task.limits, small_task.drift) fails :no_such_task
-  expect kernel.change(id, Limits { low: 5, high: 5 }, small_task.drift) fails :no_such_task
+  Task { limits, drift, .. } = task_costing(10, high: 100)
+  expect kernel.change(id, limits, drift) fails :no_such_task
+  expect kernel.change(id, Limits { low: 5, high: 5 }, drift) fails :no_such_task
   expect kernel.remove(id) fails :no_such_task
   expect kernel.pause(id) fails :no_such_task
   expect kernel.resume(id) fails :no_such_task
   expect kernel.layout() == "0@0" and kernel.report() == report
 }
-
-// These two change one setting, and keep the other.
-fn Kernel.set_limits(edit self, id: TaskId, low: Reading, high: Reading) -> Alarm? {
-  @change(id, Limits { low, high }, @members[id].task.drift)
-}
-
-fn Kernel.set_drift(edit self, id: TaskId, drift: Drift) -> Alarm? {
-  @change(id, @members[id].task.limits, drift)
-}
-
-fn per_minute(amount: Reading) -> Drift { Drift { amount, per: 60_000 } }
 
 test "narrower limits bring a booking forward, and wider ones leave it there" {
   var kernel = heater_kernel()
@@ -527,7 +538,7 @@ test "a faster drift bound applies at once, and a slower one from the next readi
 }
 
 test "a change pulls another booking, which stays there after a pause" {
-  var kernel = small_kernel(2)
+  var kernel = kernel_with(100, [10, 10], high: 100)
   for _ in 0..2 { expect kernel.step(50) is none }
   expect kernel.layout() == "0@40 1@50"
   expect kernel.set_limits(1, 5, 100) is none and kernel.layout() == "0@35 1@45"
@@ -554,7 +565,7 @@ test "a change judges a missed reading again, but a paused task just takes its s
 }
 
 test "a task that hasn't run since it was added or resumed just takes its settings" {
-  var kernel = small_kernel(2)
+  var kernel = kernel_with(100, [10, 10], high: 100)
   expect kernel.set_limits(1, 0, 200) is none and kernel.layout() == "0@0 1@10"
   expect kernel.step(50) is none
   kernel.pause(0)
@@ -564,7 +575,7 @@ test "a task that hasn't run since it was added or resumed just takes its settin
 }
 
 test "the fastest bound stays in force through a missed reading and a pause" {
-  var kernel = small_kernel(1)
+  var kernel = kernel_with(100, [10], high: 100)
   expect kernel.step(50) is none
   kernel.pause(0)
   expect kernel.set_drift(0, Drift { amount: 2, per: 1 }) is none
@@ -576,7 +587,7 @@ test "the fastest bound stays in force through a missed reading and a pause" {
 }
 
 test "new settings are accepted on their own, even if the bound in force makes them late" {
-  var kernel = small_kernel(1)
+  var kernel = kernel_with(100, [10], high: 100)
   expect kernel.step(50) is none
   expect kernel.change(0, Limits { low: 45, high: 55 }, Drift { amount: 1, per: 4 })
     == Alarm { task: 0, at: 10, cause: :late(15) }
@@ -585,7 +596,7 @@ test "new settings are accepted on their own, even if the bound in force makes t
 }
 
 test "a refused change doesn't leave its drift bound in force" {
-  var kernel = small_kernel(1)
+  var kernel = kernel_with(100, [10], high: 100)
   expect kernel.step(50) is none
   expect kernel.set_drift(0, Drift { amount: 3, per: 1 }) fails :never_on_time
   expect kernel.set_limits(0, 0, 100) is none and kernel.layout() == "0@40"
@@ -600,18 +611,6 @@ test "a booking that was pulled for a task is still due at its new time when tha
   // Task 1 asks for tick 185, which would be free if task 0 could go back to tick 200.
   expect kernel.set_limits(1, 105, 10_000) == Alarm { task: 1, at: 185, cause: :late(100) }
   expect kernel.layout() == "0@185 1@285"
-}
-
-const level = Task {
-  limits: Limits { low: -5000, high: 5000 },
-  drift: Drift { amount: 100, per: 1000 },
-  cost: 200,
-}
-
-fn level_kernel() -> Kernel {
-  var kernel = Kernel.new(5000)
-  _ = kernel.add_with_rest(level, 1800)
-  kernel
 }
 
 test "a task that's outside its limits rests between its runs, and still raises each alarm" {
@@ -661,8 +660,8 @@ test "a resumed task's first run doesn't wait for its rest" {
 
 test "a collision can pull a booking into its rest, which counts as a move" {
   var kernel = Kernel.new(100)
-  _ = kernel.add_with_rest(small_task, 20)
-  _ = kernel.add(small_task)
+  _ = kernel.add_with_rest(task_costing(10, high: 100), 20)
+  _ = kernel.add(task_costing(10, high: 100))
   expect kernel.step(101) is not none and kernel.layout() == "1@10 0@30"
   expect kernel.step(35) is none and kernel.layout() == "0@25 1@35"
   expect kernel.report().bookings_moved == 1
@@ -670,8 +669,8 @@ test "a collision can pull a booking into its rest, which counts as a move" {
 
 test "a new booking that's pulled into its rest is judged where it lands" {
   var kernel = Kernel.new(100)
-  _ = kernel.add(small_task)
-  _ = kernel.add_with_rest(small_task, 18)
+  _ = kernel.add(task_costing(10, high: 100))
+  _ = kernel.add_with_rest(task_costing(10, high: 100), 18)
   expect kernel.step(50) is none and kernel.layout() == "1@10 0@40"
 
   // Task 1 asks for tick 38, and is pulled to tick 30.
@@ -694,9 +693,12 @@ test "a rest takes no room, but has to fit in the fallback period with its own t
 
 test "a task whose rest outlasts every safe wait is never on time, unless that rest is too long" {
   var kernel = Kernel.new(100)
-  expect kernel.add_with_rest(small_task, each(91, (1 << 31) - 1)) fails RestTooLong {}
-  expect kernel.add_with_rest(small_task, each(31, 90)) fails :never_on_time
-  expect kernel.add_with_rest(small_task, 30) == 0
+  expect kernel.add_with_rest(
+    task_costing(10, high: 100),
+    each(91, (1 << 31) - 1),
+  ) fails RestTooLong {}
+  expect kernel.add_with_rest(task_costing(10, high: 100), each(31, 90)) fails :never_on_time
+  expect kernel.add_with_rest(task_costing(10, high: 100), 30) == 0
   expect kernel.step(50) is none and kernel.layout() == "0@40"
 }
 
@@ -731,8 +733,8 @@ test "a change is late if the rest outlasts the new safe wait, even when nothing
 
 test "a change leaves a booking that was pulled into its rest, and judges it there" {
   var kernel = Kernel.new(100)
-  _ = kernel.add_with_rest(small_task, 20)
-  _ = kernel.add(small_task)
+  _ = kernel.add_with_rest(task_costing(10, high: 100), 20)
+  _ = kernel.add(task_costing(10, high: 100))
   expect kernel.step(40) is none and kernel.step(35) is none and kernel.layout() == "0@25 1@35"
   kernel.pause(1)
   expect kernel.set_limits(0, 5, 100) is none and kernel.layout() == "0@25"
@@ -749,16 +751,6 @@ test "a change is refused just when a new task with no rest would be" {
   high = each(i32(80), 439, 440)
   expect kernel.set_limits(0, 0, high) is none
   expect kernel.add(Task { ..level, limits: Limits { low: 0, high } }) == 1
-}
-
-fn per_second(amount: Reading) -> Drift { Drift { amount, per: 1000 } }
-
-// The level has read 0, and is asleep at tick 1,000.
-fn sleeping_level() -> Kernel {
-  var kernel = level_kernel()
-  expect kernel.step(0) is none and kernel.layout() == "0@49800"
-  kernel.idle_until(1000)
-  kernel
 }
 
 test "a drift that's too fast for a task's rest is accepted, and makes each run late" {
@@ -811,8 +803,8 @@ test "a drift that's too fast for a task's rest brings its run forward after a m
 
 test "a change that's too tight for a task's rest raises no alarm if a collision pulls it in time" {
   var kernel = Kernel.new(100)
-  _ = kernel.add_with_rest(small_task_within(0, 200), 20)
-  _ = kernel.add(small_task_within(0, 200))
+  _ = kernel.add_with_rest(task_costing(10, high: 200), 20)
+  _ = kernel.add(task_costing(10, high: 200))
   expect kernel.step(100) is none and kernel.step(35) is none and kernel.layout() == "1@35 0@90"
   expect kernel.set_limits(0, 65, 135) is none and kernel.layout() == "0@25 1@35"
   expect kernel.report().bookings_moved == 1
@@ -820,8 +812,7 @@ test "a change that's too tight for a task's rest raises no alarm if a collision
 
 // Task 1 is changed after each task has had a reading.
 fn changed_pair(first: Reading, second: Reading) -> Kernel {
-  var kernel = Kernel.new(120)
-  for cost in [30, 20] { _ = kernel.add(Task { ..small_task_within(0, 1000), cost }) }
+  var kernel = kernel_with(120, [30, 20], high: 1000)
   expect kernel.step(first) is none and kernel.step(second) is none
   expect kernel.set_limits(1, 30, 1000) is none
   kernel
@@ -846,8 +837,7 @@ test "a farther reading keeps its earlier booking, even once the task that cause
 
 test "a reading that new limits make the farther keeps its earlier booking" {
   (reading, start) = each((i32(100), 90), (i32(800), 190))
-  var kernel = Kernel.new(100)
-  _ = kernel.add(small_task_within(0, 1000))
+  var kernel = kernel_with(100, [10], high: 1000)
   expect kernel.step(reading) is none
   expect kernel.set_limits(0, -1000, 1000) is none and kernel.layout() == "0@{start}"
 }
@@ -895,7 +885,7 @@ test "an overslept run is taken to have happened when it was booked, with no ala
 
 test "two tasks that are each accepted can be late together on every run" {
   var kernel = Kernel.new(5000)
-  task = Task { ..small_task, drift: Drift { amount: 1, per: 10 }, cost: 200 }
+  task = Task { ..task_costing(200, high: 100), drift: Drift { amount: 1, per: 10 } }
   expect kernel.add(task) == 0 and kernel.add(task) == 1
   expect kernel.step(50) == Alarm { task: 0, at: 200, cause: :late(100) }
   expect kernel.step(50) == Alarm { task: 1, at: 400, cause: :late(100) }
