@@ -1,3 +1,6 @@
+// Examples of each of the kernel's calls. member.tests has those about missed readings and rests,
+// and types.tests those about the report and the messages. They all share these helpers.
+
 // Its value drifts by one unit a tick, so a low reading is also the ticks until it could pass 0.
 fn task_costing(cost: Span, high: Reading = 10_000) -> Task {
   Task { limits: Limits { low: 0, high }, drift: Drift { amount: 1, per: 1 }, cost }
@@ -56,12 +59,7 @@ fn per_minute(amount: Reading) -> Drift { Drift { amount, per: 60_000 } }
 
 fn per_second(amount: Reading) -> Drift { Drift { amount, per: 1000 } }
 
-test "a task books itself to finish just as its value could reach a limit" {
-  var kernel = kernel_with(100, [10])
-  expect kernel.step(500) is none
-  expect kernel.next() == Run { task: 0, start: 490, cost: 10 }
-  expect kernel.now() == 10
-}
+// ---- Adding a task ----
 
 test "tasks are accepted until they fill the fallback period" {
   var kernel = kernel_with(30, [10, 15])
@@ -94,77 +92,77 @@ test "a task that can be on time alone is accepted, even where it will be late" 
   expect kernel.step(20) == Alarm { task: 1, at: 100, cause: :late(90) }
 }
 
-test "a full kernel keeps up the fallback rate when every sensor fails" {
-  var kernel = kernel_with(30, [10, 15, 5])
-  for task in 0..9 {
-    expect kernel.step(none) is some(Alarm { cause: :no_reading, .. })
-  }
-
-  expect kernel.layout() == "0@90 1@100 2@115"
+test "two tasks that are each accepted can be late together on every run" {
+  var kernel = Kernel.new(5000)
+  task = Task { ..task_costing(200, high: 100), drift: Drift { amount: 1, per: 10 } }
+  expect kernel.add(task) == 0 and kernel.add(task) == 1
+  expect kernel.step(50) == Alarm { task: 0, at: 200, cause: :late(100) }
+  expect kernel.step(50) == Alarm { task: 1, at: 400, cause: :late(100) }
+  expect kernel.step(50) == Alarm { task: 0, at: 600, cause: :late(100) }
+  expect kernel.step(50) == Alarm { task: 1, at: 800, cause: :late(100) }
+  expect kernel.layout() == "0@800 1@1000" and kernel.report().bookings_moved == 0
 }
 
-test "a missed reading keeps the last one's wait, or the fallback period if that's shorter" {
-  var kernel = heater_kernel()
-  expect kernel.step(26_995) is none and kernel.layout() == "0@2200"
-  expect kernel.step(none) == Alarm { task: 0, at: 3000, cause: :no_reading }
-  expect kernel.layout() == "0@4400"
-  expect kernel.step(none) == Alarm { task: 0, at: 5200, cause: :no_reading }
-  expect kernel.layout() == "0@6600"
-  expect kernel.step(26_000) is none and kernel.layout() == "0@605800"
-  expect kernel.step(none) == Alarm { task: 0, at: 606_600, cause: :no_reading }
-  expect kernel.layout() == "0@610800"
-  expect kernel.report().alarms == 3
+test "a rest takes no room, but has to fit in the fallback period with its own task's cost" {
+  var kernel = Kernel.new(5000)
+  expect kernel.add_with_rest(level, 4801) fails RestTooLong {}
+  expect kernel.add_with_rest(level, 4800) == 0
+  expect kernel.add_with_rest(level, 4800) == 1
+  expect kernel.add_with_rest(Task { ..level, cost: 4601 }, 400) fails :no_fallback_room
+  for _ in 0..2 { _ = kernel.step(5001) }
+  expect kernel.layout() == "0@5000 1@5200"
+  expect "{RestTooLong {}}" == "the rest is too long for the fallback period"
 }
 
-test "a task waits a fallback period until its first reading, which stands even if it's outside" {
-  var kernel = heater_kernel()
-  expect kernel.step(none) == Alarm { task: 0, at: 800, cause: :no_reading }
-  expect kernel.layout() == "0@5000"
-  expect kernel.step(27_100) == Alarm { task: 0, at: 5800, cause: :outside_limits }
-  expect kernel.layout() == "0@5800"
-  expect kernel.step(none) == Alarm { task: 0, at: 6600, cause: :no_reading }
-  expect kernel.layout() == "0@6600"
+test "a task whose rest outlasts every safe wait is never on time, unless that rest is too long" {
+  var kernel = Kernel.new(100)
+  expect kernel.add_with_rest(
+    task_costing(10, high: 100),
+    each(91, (1 << 31) - 1),
+  ) fails RestTooLong {}
+  expect kernel.add_with_rest(task_costing(10, high: 100), each(31, 90)) fails :never_on_time
+  expect kernel.add_with_rest(task_costing(10, high: 100), 30) == 0
+  expect kernel.step(50) is none and kernel.layout() == "0@40"
 }
 
-test "a missed reading raises just no_reading, even if its wait can't be met" {
-  var kernel = heater_kernel()
-  expect kernel.step(26_999) == Alarm { task: 0, at: 800, cause: :late(1000) }
-  expect kernel.layout() == "0@800"
-  expect kernel.step(none) == Alarm { task: 0, at: 1600, cause: :no_reading }
-  expect kernel.layout() == "0@1600"
-  expect kernel.report().alarms == 2
+test "a rest of 0 gives the same answers and report as no rest" {
+  var plain = Kernel.new(5000), rested = Kernel.new(5000)
+  expect plain.add(level) == 0 and rested.add_with_rest(level, 0) == 0
+  expect plain.step(4950) is none and plain.layout() == "0@300"
+  expect rested.step(4950) is none and rested.layout() == "0@300"
+
+  outside = Alarm { task: 0, at: 500, cause: :outside_limits }
+  expect plain.step(5001) == outside and plain.layout() == "0@500"
+  expect rested.step(5001) == outside and rested.layout() == "0@500"
+
+  narrow = Task { ..level, limits: Limits { low: 0, high: 79 } }
+  expect plain.add(narrow) fails :never_on_time
+  expect rested.add_with_rest(narrow, 0) fails :never_on_time
+
+  costly = Task { ..level, cost: 4801 }
+  expect plain.add(costly) fails :no_fallback_room
+  expect rested.add_with_rest(costly, 0) fails :no_fallback_room
+  expect plain.report() == rested.report()
 }
 
-test "each task keeps its own last reading, and those waits collide like any other" {
-  var kernel = kernel_with(100, [10, 10], high: 100)
-  expect kernel.step(40) is none
-  expect kernel.step(35) is none
-  expect kernel.step(none) == Alarm { task: 0, at: 35, cause: :no_reading }
-  expect kernel.layout() == "1@35 0@55"
-  expect kernel.step(none) == Alarm { task: 1, at: 45, cause: :no_reading }
-  expect kernel.layout() == "0@50 1@60"
-  expect kernel.report().bookings_moved == 2
-  expect kernel.report().task_alarms.map(alarms => Int(alarms.count)) == [1, 1]
-}
+// ---- Completing a run ----
 
-test "a reading stands through a long outage, and a refused call doesn't replace it" {
-  var kernel = kernel_with(100, [10], high: 100)
-  first = kernel.next() else panic("there's a task")
-  expect kernel.complete(first, 30) is none
-  expect kernel.complete(first, 50) fails :not_next
-  for _ in 0..1000 { _ = kernel.step(none) }
-  expect kernel.layout() == "0@20020"
-}
-
-test "the call that can't book a run in time returns the alarm" {
-  var kernel = kernel_with(100, [10, 20])
-  expect kernel.step(39) == Alarm { task: 0, at: 10, cause: :late(1) }
-  expect kernel.layout() == "1@10 0@30"
+test "a task books itself to finish just as its value could reach a limit" {
+  var kernel = kernel_with(100, [10])
+  expect kernel.step(500) is none
+  expect kernel.next() == Run { task: 0, start: 490, cost: 10 }
+  expect kernel.now() == 10
 }
 
 test "a run that only just fits raises no alarm" {
   var kernel = kernel_with(100, [10, 20])
   expect kernel.step(40) is none
+  expect kernel.layout() == "1@10 0@30"
+}
+
+test "the call that can't book a run in time returns the alarm" {
+  var kernel = kernel_with(100, [10, 20])
+  expect kernel.step(39) == Alarm { task: 0, at: 10, cause: :late(1) }
   expect kernel.layout() == "1@10 0@30"
 }
 
@@ -188,6 +186,12 @@ test "a reading on a limit is late, and one past it is outside" {
   expect kernel.layout() == "0@30"
 }
 
+test "a reading is outside its limits, however far" {
+  var kernel = kernel_with(100, [10])
+  reading = each(i32.min_value(), -201, 1_000_000, i32.max_value())
+  expect kernel.step(reading) == Alarm { task: 0, at: 10, cause: :outside_limits }
+}
+
 test "a late alarm gives the whole delay, however long" {
   blocker_cost = each(2000, 1 << 30)
   var kernel = kernel_with((1 << 31) - 1, [10])
@@ -205,12 +209,6 @@ test "the costliest task is accepted, and has the most negative wait on its limi
   expect kernel.step(i32.max_value()) == Alarm { task: 0, at: cost, cause: :late(2 * cost) }
   expect kernel.step(none) == Alarm { task: 0, at: 2 * cost, cause: :no_reading }
   expect kernel.next()?.start == 2 * cost
-}
-
-test "a reading is outside its limits, however far" {
-  var kernel = kernel_with(100, [10])
-  reading = each(i32.min_value(), -201, 1_000_000, i32.max_value())
-  expect kernel.step(reading) == Alarm { task: 0, at: 10, cause: :outside_limits }
 }
 
 test "a task that's stuck outside its limits doesn't starve another, even if its sensor dies" {
@@ -241,6 +239,8 @@ test "a run can't be completed twice, or out of turn" {
   expect empty.complete(first, 500) fails :not_next
 }
 
+// ---- The clock ----
+
 test "a task that's added during a sleep starts no earlier than the clock" {
   var kernel = kernel_with(100, [10])
   expect kernel.step(500) is none
@@ -260,6 +260,15 @@ test "a kernel of any size can sleep right up to its next run" {
   expect kernel.idle_until((1 << 30) + 1) fails :run_is_due
   kernel.idle_until(1 << 30)
   expect kernel.now() == 1 << 30
+}
+
+test "an overslept run is taken to have happened when it was booked, with no alarm" {
+  var kernel = Kernel.new(5000)
+  _ = kernel.add(level)
+  expect kernel.step(4900) is none and kernel.layout() == "0@800"
+  expect kernel.idle_until(60_000) fails :run_is_due
+  expect kernel.step(0) is none
+  expect kernel.now() == 1000 and kernel.layout() == "0@50600" and kernel.report().alarms == 0
 }
 
 test "the clock stops at its last tick, even after the longest wait" {
@@ -284,124 +293,7 @@ test "a time that's off either end of the clock is refused, and changes nothing"
   expect empty.now() == 0 and busy.now() == 0
 }
 
-test "an alarm says what went wrong" {
-  expect "{Alarm { task: 2, at: 9, cause: :late(1) }}" == "task 2 is booked 1 tick too late"
-  expect "{Alarm { task: 70_000, at: 9, cause: :late(4_000_000_000) }}"
-    == "task 70000 is booked 4,000,000,000 ticks too late"
-
-  expect "{Alarm { task: 2, at: 9, cause: :outside_limits }}" == "task 2 is outside its limits"
-  expect "{Alarm { task: 2, at: 9, cause: :no_reading }}" == "task 2 has no reading"
-}
-
-test "a refusal says why" {
-  expect Refusal.all.map(refusal => "{refusal}") == [
-    "the tasks wouldn't all fit in one fallback period",
-    "that isn't the next run",
-    "a run is booked before that time",
-    "that time has already passed",
-    "the clock can't pass tick 4611686018427387904",
-    "the task would be late even with its best reading",
-    "there is no such task",
-    "every task number has been used",
-  ]
-}
-
-test "a steady task saves runs, and a hurried one spends them" {
-  var steady = kernel_with(100, [10]), hurried = kernel_with(100, [10])
-  for _ in 0..3 {
-    expect steady.step(510) is none
-    expect hurried.step(30) is none
-  }
-
-  expect steady.report().fallback_runs == 11 and steady.report().runs_saved() == 8
-  expect hurried.report().runs_saved() == -2
-}
-
-test "a task's fixed rate starts with its first run, and not when it's added" {
-  var kernel = kernel_with(100, [10, 10], high: 100)
-  expect kernel.report().fallback_runs == 0
-  expect kernel.step(50) is none and kernel.report().fallback_runs == 1
-  expect kernel.step(50) is none and kernel.report().fallback_runs == 2
-}
-
-test "tasks at the fallback rate save nothing" {
-  var kernel = kernel_with(40, [10, 15, 5])
-  for _ in 0..20 {
-    _ = kernel.step(none)
-    expect kernel.report().runs_saved() == 0
-  }
-}
-
-test "the report counts old and new bookings that moved, and keeps the last alarm" {
-  var kernel = kernel_with(100, [10, 10, 10])
-  expect kernel.step(210) is none
-  expect kernel.step(205) is none
-  expect kernel.layout() == "2@20 0@195 1@205"
-  expect kernel.step(189) is none
-  expect kernel.layout() == "0@185 2@195 1@205"
-  expect kernel.report().bookings_moved == 3
-
-  alarm = kernel.step(none)
-  expect kernel.step(500) is none
-  expect kernel.report() == Report {
-    runs: 5,
-    fallback_runs: 6,
-    bookings_moved: 3,
-    alarms: 1,
-    last_alarm: alarm,
-    task_alarms: [TaskAlarms { count: 1, last: alarm }, TaskAlarms {}, TaskAlarms {}],
-    task_states: [:active, :active, :active],
-  }
-}
-
-test "one task's alarm doesn't hide another's, and a good run doesn't clear it" {
-  var kernel = kernel_with(100, [10, 10, 10], high: 100)
-  outside = Alarm { task: 0, at: 10, cause: :outside_limits }
-  missed = Alarm { task: 1, at: 20, cause: :no_reading }
-  expect kernel.step(101) == outside
-  expect kernel.step(none) == missed
-  expect kernel.step(50) is none
-  expect kernel.next()?.task == 0
-  expect kernel.step(50) is none
-
-  report = kernel.report()
-  expect report.alarms == 2 and report.last_alarm == missed
-  expect report.task_alarms == [
-    TaskAlarms { count: 1, last: outside },
-    TaskAlarms { count: 1, last: missed },
-    TaskAlarms { count: 0, last: none },
-  ]
-}
-
-test "a report stays as it was, while a task's count grows and its last alarm is replaced" {
-  var kernel = kernel_with(100, [10], high: 100)
-  first = kernel.step(101)
-  earlier = kernel.report()
-  second = kernel.step(none)
-  expect earlier.task_alarms == [TaskAlarms { count: 1, last: first }]
-  expect kernel.report().task_alarms == [TaskAlarms { count: 2, last: second }]
-}
-
-test "the report counts every booking in a long chain" {
-  length = each(9, 300)
-  var kernel = kernel_with(1000, List.filled(length + 1, 1))
-
-  // Each task asks to run at tick 4,000, and so pulls all those that asked before it.
-  for at in 0..=length {
-    before = kernel.report().bookings_moved
-    expect kernel.step(i32(4001 - at)) is none
-    expect kernel.report().bookings_moved == before + at
-  }
-}
-
-test "the runs saved in a long sleep can go past 32 bits" {
-  var kernel = Kernel.new(2)
-  limits = Limits { low: -1000, high: 1000 }
-  _ = kernel.add(Task { limits, drift: Drift { amount: 1, per: 1_000_000_000 }, cost: 1 })
-  expect kernel.step(0) is none
-  kernel.idle_until(999_999_999_999)
-  expect kernel.report().runs_saved() == 499_999_999_999
-}
+// ---- Pausing, resuming and removing a task ----
 
 test "a paused task has no booking and saves no runs, until its first run after resuming" {
   var kernel = heater_kernel()
@@ -422,15 +314,6 @@ test "a paused task has no booking and saves no runs, until its first run after 
   expect kernel.report().runs == 2 and kernel.report().runs_saved() == 6
 }
 
-test "a first run that's pulled into freed room counts from where it really happens" {
-  var kernel = kernel_with(100, [10, 10, 10], high: 100)
-  kernel.pause(0)
-  expect kernel.add(task_costing(15, high: 100)) == 3
-  expect kernel.layout() == "1@0 2@10 3@20" and kernel.report().bookings_moved == 2
-  expect kernel.step(50) is none
-  expect kernel.report().runs == 1 and kernel.report().runs_saved() == 0
-}
-
 test "a paused task keeps its room, so it can be resumed in a kernel that has since filled up" {
   var kernel = kernel_with(30, [10, 15])
   kernel.pause(0)
@@ -446,6 +329,18 @@ test "a run that was next can't be completed once its task is paused" {
   run = kernel.next() else panic("there are tasks")
   kernel.pause(0)
   expect kernel.complete(run, 50) fails :not_next
+}
+
+test "a resumed task's first run can wait past its last reading's safe wait, with no alarm" {
+  var kernel = Kernel.new(5000)
+  _ = kernel.add(level)
+  expect kernel.step(4950) is none and kernel.now() == 200
+  kernel.pause(0)
+  expect kernel.add(Task { ..level, cost: 4800 }) == 1 and kernel.layout() == "1@200"
+  kernel.resume(0)
+  expect kernel.layout() == "1@200 0@5000"
+  expect kernel.set_limits(0, -5000, 4000) is none and kernel.layout() == "1@200 0@5000"
+  expect kernel.report().alarms == 0 and kernel.report().bookings_moved == 0
 }
 
 test "a task can be paused and resumed at the clock's last tick" {
@@ -472,21 +367,6 @@ test "a removal frees a task's room, but not its number or its alarms" {
   expect kernel.report().task_alarms == [TaskAlarms { count: 1, last: alarm }, TaskAlarms {}]
 }
 
-test "a fixed rate stops once, and keeps a run that ends just then" {
-  (time, saved) = each((20_799, 3), (20_800, 4))
-  var kernel = heater_kernel()
-  expect kernel.step(26_000) is none
-  kernel.idle_until(time)
-  if each(false, true) {
-    kernel.pause(0)
-    kernel.idle_until(500_000)
-  }
-
-  kernel.remove(0)
-  kernel.idle_until(1_000_000)
-  expect kernel.next() is none and kernel.report().runs_saved() == saved
-}
-
 test "a number that was removed or never issued is refused, and changes nothing" {
   var kernel = kernel_with(100, [10, 10], high: 100)
   kernel.remove(1)
@@ -500,6 +380,8 @@ test "a number that was removed or never issued is refused, and changes nothing"
   expect kernel.resume(id) fails :no_such_task
   expect kernel.layout() == "0@0" and kernel.report() == report
 }
+
+// ---- Changing a task's settings ----
 
 test "narrower limits bring a booking forward, and wider ones leave it there" {
   var kernel = heater_kernel()
@@ -526,29 +408,6 @@ test "a change returns the alarm that the last run would raise, at the present t
   expect kernel.step(26_500) is none and kernel.layout() == "0@639200"
 }
 
-test "a faster drift bound applies at once, and a slower one from the next reading" {
-  var kernel = heater_kernel()
-  expect kernel.step(26_000) is none
-  expect kernel.set_drift(0, per_minute(50)) is none and kernel.layout() == "0@599200"
-  expect kernel.change(0, Limits { low: 25_500, high: 27_000 }, per_minute(25)) is none
-  expect kernel.layout() == "0@299200"
-  expect kernel.step(26_000) is none and kernel.layout() == "0@1498400"
-  expect kernel.set_drift(0, per_minute(200)) is none and kernel.layout() == "0@448400"
-  expect kernel.report().alarms == 0
-}
-
-test "a change pulls another booking, which stays there after a pause" {
-  var kernel = kernel_with(100, [10, 10], high: 100)
-  for _ in 0..2 { expect kernel.step(50) is none }
-  expect kernel.layout() == "0@40 1@50"
-  expect kernel.set_limits(1, 5, 100) is none and kernel.layout() == "0@35 1@45"
-  expect kernel.report().bookings_moved == 1
-  kernel.pause(1)
-  expect kernel.layout() == "0@35"
-  kernel.resume(1)
-  expect kernel.layout() == "1@20 0@35"
-}
-
 test "a change judges a missed reading again, but a paused task just takes its settings" {
   var kernel = heater_kernel()
   missed = Alarm { task: 0, at: 600_000, cause: :no_reading }
@@ -564,6 +423,17 @@ test "a change judges a missed reading again, but a paused task just takes its s
   expect kernel.step(none) is not none and kernel.layout() == "0@600800"
 }
 
+test "a change leaves a task that has never had a reading at the fallback rate" {
+  var kernel = level_kernel()
+  expect kernel.step(none) == Alarm { task: 0, at: 200, cause: :no_reading }
+  expect kernel.layout() == "0@5000"
+  kernel.idle_until(1000)
+  expect kernel.set_limits(0, -100, 100) == Alarm { task: 0, at: 1000, cause: :no_reading }
+  expect kernel.layout() == "0@5000" and kernel.report().alarms == 2
+  expect kernel.step(none) == Alarm { task: 0, at: 5200, cause: :no_reading }
+  expect kernel.layout() == "0@10000"
+}
+
 test "a task that hasn't run since it was added or resumed just takes its settings" {
   var kernel = kernel_with(100, [10, 10], high: 100)
   expect kernel.set_limits(1, 0, 200) is none and kernel.layout() == "0@0 1@10"
@@ -572,6 +442,42 @@ test "a task that hasn't run since it was added or resumed just takes its settin
   kernel.resume(0)
   expect kernel.set_limits(0, 60, 100) is none and kernel.layout() == "1@10 0@20"
   expect kernel.step(100) is none and kernel.layout() == "0@20 1@100"
+}
+
+test "a change pulls another booking, which stays there after a pause" {
+  var kernel = kernel_with(100, [10, 10], high: 100)
+  for _ in 0..2 { expect kernel.step(50) is none }
+  expect kernel.layout() == "0@40 1@50"
+  expect kernel.set_limits(1, 5, 100) is none and kernel.layout() == "0@35 1@45"
+  expect kernel.report().bookings_moved == 1
+  kernel.pause(1)
+  expect kernel.layout() == "0@35"
+  kernel.resume(1)
+  expect kernel.layout() == "1@20 0@35"
+}
+
+test "a booking that was pulled for a task is still due at its new time when that task changes" {
+  var kernel = kernel_with(200, [100, 10])
+  expect kernel.step(300) is none and kernel.layout() == "1@100 0@200"
+  expect kernel.step(200) is none and kernel.layout() == "0@190 1@290"
+  kernel.idle_until(185)
+
+  // Task 1 asks for tick 185, which would be free if task 0 could go back to tick 200.
+  expect kernel.set_limits(1, 105, 10_000) == Alarm { task: 1, at: 185, cause: :late(100) }
+  expect kernel.layout() == "0@185 1@285"
+}
+
+// ---- Which drift bound is in force after a change ----
+
+test "a faster drift bound applies at once, and a slower one from the next reading" {
+  var kernel = heater_kernel()
+  expect kernel.step(26_000) is none
+  expect kernel.set_drift(0, per_minute(50)) is none and kernel.layout() == "0@599200"
+  expect kernel.change(0, Limits { low: 25_500, high: 27_000 }, per_minute(25)) is none
+  expect kernel.layout() == "0@299200"
+  expect kernel.step(26_000) is none and kernel.layout() == "0@1498400"
+  expect kernel.set_drift(0, per_minute(200)) is none and kernel.layout() == "0@448400"
+  expect kernel.report().alarms == 0
 }
 
 test "the fastest bound stays in force through a missed reading and a pause" {
@@ -584,6 +490,17 @@ test "the fastest bound stays in force through a missed reading and a pause" {
   expect kernel.step(none) is not none and kernel.layout() == "0@25"
   expect kernel.step(none) is not none and kernel.layout() == "0@40"
   expect kernel.step(50) is none and kernel.layout() == "0@130"
+}
+
+test "a faster drift that's taken back at once stays in force until the next reading" {
+  var kernel = sleeping_level()
+  late = Alarm { task: 0, at: 1000, cause: :late(200) }
+  expect kernel.set_drift(0, per_second(2500)) == late and kernel.layout() == "0@2000"
+  expect kernel.set_drift(0, per_second(100)) == late and kernel.layout() == "0@2000"
+  expect kernel.step(none) == Alarm { task: 0, at: 2200, cause: :no_reading }
+  expect kernel.layout() == "0@4000"
+  expect kernel.step(0) is none and kernel.layout() == "0@53800"
+  expect kernel.report().alarms == 3
 }
 
 test "new settings are accepted on their own, even if the bound in force makes them late" {
@@ -602,116 +519,7 @@ test "a refused change doesn't leave its drift bound in force" {
   expect kernel.set_limits(0, 0, 100) is none and kernel.layout() == "0@40"
 }
 
-test "a booking that was pulled for a task is still due at its new time when that task changes" {
-  var kernel = kernel_with(200, [100, 10])
-  expect kernel.step(300) is none and kernel.layout() == "1@100 0@200"
-  expect kernel.step(200) is none and kernel.layout() == "0@190 1@290"
-  kernel.idle_until(185)
-
-  // Task 1 asks for tick 185, which would be free if task 0 could go back to tick 200.
-  expect kernel.set_limits(1, 105, 10_000) == Alarm { task: 1, at: 185, cause: :late(100) }
-  expect kernel.layout() == "0@185 1@285"
-}
-
-test "a task that's outside its limits rests between its runs, and still raises each alarm" {
-  var kernel = level_kernel()
-  expect kernel.step(-5001) == Alarm { task: 0, at: 200, cause: :outside_limits }
-  expect kernel.layout() == "0@2000"
-  expect kernel.step(-5001) == Alarm { task: 0, at: 2200, cause: :outside_limits }
-  expect kernel.layout() == "0@4000"
-  expect kernel.step(0) is none and kernel.layout() == "0@53800"
-  expect kernel.report().bookings_moved == 0
-}
-
-test "a rest saves nine runs in ten, in an hour outside the limits" {
-  var resting = level_kernel(), busy = Kernel.new(5000)
-  _ = busy.add(level)
-  while resting.next() is some(run) and run.start < 3_600_000 { _ = resting.step(-5001) }
-  while busy.next() is some(run) and run.start < 3_600_000 { _ = busy.step(-5001) }
-  expect resting.report().runs == 1800 and resting.report().alarms == 1800
-  expect busy.report().runs == 18_000 and busy.report().alarms == 18_000
-}
-
-test "a task rests after a run with no reading too" {
-  var kernel = level_kernel(), unread = level_kernel()
-  _ = kernel.step(5001)
-  expect kernel.step(none) == Alarm { task: 0, at: 2200, cause: :no_reading }
-  expect kernel.layout() == "0@4000"
-  expect unread.step(none) is not none and unread.layout() == "0@5000"
-}
-
-test "a rest that outlasts the safe wait is late by the difference" {
-  var kernel = level_kernel()
-  expect kernel.step(4780) is none and kernel.layout() == "0@2000"
-  expect kernel.step(4781) == Alarm { task: 0, at: 2200, cause: :late(10) }
-  expect kernel.layout() == "0@4000"
-  expect kernel.step(5000) == Alarm { task: 0, at: 4200, cause: :late(2200) }
-  expect kernel.layout() == "0@6000" and kernel.report().bookings_moved == 0
-}
-
-test "a resumed task's first run doesn't wait for its rest" {
-  var kernel = level_kernel()
-  _ = kernel.step(-5001)
-  kernel.pause(0)
-  kernel.resume(0)
-  expect kernel.layout() == "0@200"
-  expect kernel.step(-5001) is not none and kernel.layout() == "0@2200"
-}
-
-test "a collision can pull a booking into its rest, which counts as a move" {
-  var kernel = Kernel.new(100)
-  _ = kernel.add_with_rest(task_costing(10, high: 100), 20)
-  _ = kernel.add(task_costing(10, high: 100))
-  expect kernel.step(101) is not none and kernel.layout() == "1@10 0@30"
-  expect kernel.step(35) is none and kernel.layout() == "0@25 1@35"
-  expect kernel.report().bookings_moved == 1
-}
-
-test "a new booking that's pulled into its rest is judged where it lands" {
-  var kernel = Kernel.new(100)
-  _ = kernel.add(task_costing(10, high: 100))
-  _ = kernel.add_with_rest(task_costing(10, high: 100), 18)
-  expect kernel.step(50) is none and kernel.layout() == "1@10 0@40"
-
-  // Task 1 asks for tick 38, and is pulled to tick 30.
-  var hurried = copy kernel
-  expect hurried.step(29) == Alarm { task: 1, at: 20, cause: :late(1) }
-  expect kernel.step(30) is none and kernel.layout() == "1@30 0@40"
-  expect kernel.report().bookings_moved == 1 and hurried.report().bookings_moved == 1
-}
-
-test "a rest takes no room, but has to fit in the fallback period with its own task's cost" {
-  var kernel = Kernel.new(5000)
-  expect kernel.add_with_rest(level, 4801) fails RestTooLong {}
-  expect kernel.add_with_rest(level, 4800) == 0
-  expect kernel.add_with_rest(level, 4800) == 1
-  expect kernel.add_with_rest(Task { ..level, cost: 4601 }, 400) fails :no_fallback_room
-  for _ in 0..2 { _ = kernel.step(5001) }
-  expect kernel.layout() == "0@5000 1@5200"
-  expect "{RestTooLong {}}" == "the rest is too long for the fallback period"
-}
-
-test "a task whose rest outlasts every safe wait is never on time, unless that rest is too long" {
-  var kernel = Kernel.new(100)
-  expect kernel.add_with_rest(
-    task_costing(10, high: 100),
-    each(91, (1 << 31) - 1),
-  ) fails RestTooLong {}
-  expect kernel.add_with_rest(task_costing(10, high: 100), each(31, 90)) fails :never_on_time
-  expect kernel.add_with_rest(task_costing(10, high: 100), 30) == 0
-  expect kernel.step(50) is none and kernel.layout() == "0@40"
-}
-
-test "the longest rest can start at the clock's last tick" {
-  longest = (1 << 31) - 2
-  var kernel = Kernel.new(longest + 1)
-  kernel.idle_until(last_tick - 1)
-  _ = kernel.add_with_rest(
-    Task { ..level, drift: Drift { amount: 1, per: 1 << 30 }, cost: 1 },
-    longest,
-  )
-  expect kernel.step(5001) is not none and kernel.next()?.start == last_tick + longest
-}
+// ---- Changing a task that rests ----
 
 test "a change keeps a task's rest, and counts it from the end of the last run" {
   (time, start, next_start) = each((1000, 2000, 4000), (3000, 3000, 5000))
@@ -753,6 +561,14 @@ test "a change is refused just when a new task with no rest would be" {
   expect kernel.add(Task { ..level, limits: Limits { low: 0, high } }) == 1
 }
 
+test "a resting task's drift is refused only if it's too fast with no rest" {
+  var kernel = sleeping_level()
+  expect kernel.set_drift(0, per_second(12_501)) fails :never_on_time
+  expect kernel.layout() == "0@49800" and kernel.report().alarms == 0
+  expect kernel.set_drift(0, per_second(12_500)) == Alarm { task: 0, at: 1000, cause: :late(1800) }
+  expect kernel.layout() == "0@2000"
+}
+
 test "a drift that's too fast for a task's rest is accepted, and makes each run late" {
   var kernel = sleeping_level()
   expect kernel.set_drift(0, per_second(2500)) == Alarm { task: 0, at: 1000, cause: :late(200) }
@@ -760,14 +576,6 @@ test "a drift that's too fast for a task's rest is accepted, and makes each run 
   expect kernel.step(0) == Alarm { task: 0, at: 2200, cause: :late(200) }
   expect kernel.layout() == "0@4000"
   expect kernel.report().alarms == 2 and kernel.report().bookings_moved == 0
-}
-
-test "a resting task's drift is refused only if it's too fast with no rest" {
-  var kernel = sleeping_level()
-  expect kernel.set_drift(0, per_second(12_501)) fails :never_on_time
-  expect kernel.layout() == "0@49800" and kernel.report().alarms == 0
-  expect kernel.set_drift(0, per_second(12_500)) == Alarm { task: 0, at: 1000, cause: :late(1800) }
-  expect kernel.layout() == "0@2000"
 }
 
 test "limits that are too narrow for a task's rest are accepted, and can be widened again" {
@@ -810,6 +618,8 @@ test "a change that's too tight for a task's rest raises no alarm if a collision
   expect kernel.report().bookings_moved == 1
 }
 
+// ---- Nearer and farther readings after a change ----
+
 // Task 1 is changed after each task has had a reading.
 fn changed_pair(first: Reading, second: Reading) -> Kernel {
   var kernel = kernel_with(120, [30, 20], high: 1000)
@@ -818,14 +628,14 @@ fn changed_pair(first: Reading, second: Reading) -> Kernel {
   kernel
 }
 
-test "after a change, a nearer reading can be booked later if another booking differs" {
-  expect changed_pair(235, 195).layout() == "1@175 0@205"
-  expect changed_pair(235, 205).layout() == "1@165 0@185"
-}
-
 test "after a change, a nearer reading is booked sooner if the other booking is the same" {
   expect changed_pair(500, 195).layout() == "1@175 0@470"
   expect changed_pair(500, 205).layout() == "1@185 0@470"
+}
+
+test "after a change, a nearer reading can be booked later if another booking differs" {
+  expect changed_pair(235, 195).layout() == "1@175 0@205"
+  expect changed_pair(235, 205).layout() == "1@165 0@185"
 }
 
 test "a farther reading keeps its earlier booking, even once the task that caused it is gone" {
@@ -840,87 +650,4 @@ test "a reading that new limits make the farther keeps its earlier booking" {
   var kernel = kernel_with(100, [10], high: 1000)
   expect kernel.step(reading) is none
   expect kernel.set_limits(0, -1000, 1000) is none and kernel.layout() == "0@{start}"
-}
-
-test "a rest of 0 gives the same answers and report as no rest" {
-  var plain = Kernel.new(5000), rested = Kernel.new(5000)
-  expect plain.add(level) == 0 and rested.add_with_rest(level, 0) == 0
-  expect plain.step(4950) is none and plain.layout() == "0@300"
-  expect rested.step(4950) is none and rested.layout() == "0@300"
-
-  outside = Alarm { task: 0, at: 500, cause: :outside_limits }
-  expect plain.step(5001) == outside and plain.layout() == "0@500"
-  expect rested.step(5001) == outside and rested.layout() == "0@500"
-
-  narrow = Task { ..level, limits: Limits { low: 0, high: 79 } }
-  expect plain.add(narrow) fails :never_on_time
-  expect rested.add_with_rest(narrow, 0) fails :never_on_time
-
-  costly = Task { ..level, cost: 4801 }
-  expect plain.add(costly) fails :no_fallback_room
-  expect rested.add_with_rest(costly, 0) fails :no_fallback_room
-  expect plain.report() == rested.report()
-}
-
-test "a resumed task's first run can wait past its last reading's safe wait, with no alarm" {
-  var kernel = Kernel.new(5000)
-  _ = kernel.add(level)
-  expect kernel.step(4950) is none and kernel.now() == 200
-  kernel.pause(0)
-  expect kernel.add(Task { ..level, cost: 4800 }) == 1 and kernel.layout() == "1@200"
-  kernel.resume(0)
-  expect kernel.layout() == "1@200 0@5000"
-  expect kernel.set_limits(0, -5000, 4000) is none and kernel.layout() == "1@200 0@5000"
-  expect kernel.report().alarms == 0 and kernel.report().bookings_moved == 0
-}
-
-test "an overslept run is taken to have happened when it was booked, with no alarm" {
-  var kernel = Kernel.new(5000)
-  _ = kernel.add(level)
-  expect kernel.step(4900) is none and kernel.layout() == "0@800"
-  expect kernel.idle_until(60_000) fails :run_is_due
-  expect kernel.step(0) is none
-  expect kernel.now() == 1000 and kernel.layout() == "0@50600" and kernel.report().alarms == 0
-}
-
-test "two tasks that are each accepted can be late together on every run" {
-  var kernel = Kernel.new(5000)
-  task = Task { ..task_costing(200, high: 100), drift: Drift { amount: 1, per: 10 } }
-  expect kernel.add(task) == 0 and kernel.add(task) == 1
-  expect kernel.step(50) == Alarm { task: 0, at: 200, cause: :late(100) }
-  expect kernel.step(50) == Alarm { task: 1, at: 400, cause: :late(100) }
-  expect kernel.step(50) == Alarm { task: 0, at: 600, cause: :late(100) }
-  expect kernel.step(50) == Alarm { task: 1, at: 800, cause: :late(100) }
-  expect kernel.layout() == "0@800 1@1000" and kernel.report().bookings_moved == 0
-}
-
-test "a collision can take a whole rest" {
-  var kernel = Kernel.new(5000)
-  _ = kernel.add(Task { ..level, cost: 2000 })
-  _ = kernel.add_with_rest(level, 1800)
-  expect kernel.step(4560) is none and kernel.layout() == "1@2000 0@2400"
-  expect kernel.step(-5001) == Alarm { task: 1, at: 2200, cause: :outside_limits }
-  expect kernel.layout() == "1@2200 0@2400" and kernel.report().bookings_moved == 1
-}
-
-test "a change leaves a task that has never had a reading at the fallback rate" {
-  var kernel = level_kernel()
-  expect kernel.step(none) == Alarm { task: 0, at: 200, cause: :no_reading }
-  expect kernel.layout() == "0@5000"
-  kernel.idle_until(1000)
-  expect kernel.set_limits(0, -100, 100) == Alarm { task: 0, at: 1000, cause: :no_reading }
-  expect kernel.layout() == "0@5000" and kernel.report().alarms == 2
-  expect kernel.step(none) == Alarm { task: 0, at: 5200, cause: :no_reading }
-  expect kernel.layout() == "0@10000"
-}
-
-test "a faster drift that's taken back at once stays in force until the next reading" {
-  var kernel = sleeping_level()
-  late = Alarm { task: 0, at: 1000, cause: :late(200) }
-  expect kernel.set_drift(0, per_second(2500)) == late and kernel.layout() == "0@2000"
-  expect kernel.set_drift(0, per_second(100)) == late and kernel.layout() == "0@2000"
-  expect kernel.step(none) == Alarm { task: 0, at: 2200, cause: :no_reading }
-  expect kernel.layout() == "0@4000"
-  expect kernel.step(0) is none and kernel.layout() == "0@53800"
-  expect kernel.report().alarms == 3
 }
