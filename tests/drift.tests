@@ -1,44 +1,9 @@
 // Checks the kernel's promise from the side of the values that it looks after.
 
 import random
-import selftrigger { Drift, Kernel, Limits, Task }
+import selftrigger { Alarm, Drift, Kernel, Limits, Run, Task }
 
-const limit = 3000
-
-// The last reading of a task that got no alarm.
-data Promise { reading: Int, taken_at: Int }
-
-test "without an alarm, the fastest drift never passes a limit before the next run ends" (
-  seed: u32,
-) {
-  var rng = random.new(seed), kernel = Kernel.new(200), tasks = List<Task>()
-  for _ in 0..1 + rng.below(20) {
-    drift = Drift { amount: i32(1 + rng.below(30)), per: 1 + rng.below(7) }
-    task = Task { limits: Limits { low: -limit, high: limit }, drift, cost: 1 + rng.below(10) }
-    _ = kernel.add(task)
-    tasks.push(task)
-  }
-
-  var promises = Map<u32, Promise>(), free_from = 0
-  for _ in 0..500 {
-    run = kernel.next() else panic("there are tasks")
-    drift = tasks[run.task].drift
-    expect run.start >= free_from
-    free_from = run.start + tasks[run.task].cost
-
-    if promises.swap_remove(run.task) is some(Promise { reading, taken_at }) {
-      expect drift.amount * (free_from - taken_at) <= (limit - reading.abs()) * drift.per
-    }
-
-    reading = rng.below(2 * limit + 201) - limit - 100
-    if kernel.complete(run, i32(reading)) is none {
-      promises[run.task] = Promise { reading, taken_at: run.start }
-    } else {
-      // An alarm is never raised for a value that's safe until the end of a fallback run.
-      expect drift.amount * (200 + run.cost) > (limit - reading.abs()) * drift.per
-    }
-  }
-}
+const fallback_period = 200
 
 // A whole number of these parts of a unit covers a tick at any rate that `draw_task` gives.
 const parts = 420
@@ -46,7 +11,7 @@ const parts = 420
 fn parts_per_tick(drift: Drift) -> Int { drift.amount * parts / drift.per }
 
 fn draw_task(edit rng: random.Rng) -> Task {
-  limits = Limits { low: i32(-1000 - rng.below(limit)), high: i32(1000 + rng.below(limit)) }
+  limits = Limits { low: i32(-1000 - rng.below(3000)), high: i32(1000 + rng.below(3000)) }
   drift = Drift { amount: i32(1 + rng.below(30)), per: 1 + rng.below(7) }
   Task { limits, drift, cost: 1 + rng.below(10) }
 }
@@ -61,12 +26,57 @@ type Watch {
   is_promised: Bool = false,
 }
 
+fn Watch.is_inside_after(self, travel: Int) -> Bool {
+  @task.limits.low * parts <= @reading * parts - travel
+    and @reading * parts + travel <= @task.limits.high * parts
+}
+
 fn pass_time(edit watches: [Watch], ticks: Int) {
   for edit watch in watches {
     watch.travel += watch.speed * ticks
-    if watch.is_promised {
-      expect watch.reading * parts - watch.travel >= watch.task.limits.low * parts
-      expect watch.reading * parts + watch.travel <= watch.task.limits.high * parts
+    if watch.is_promised { expect watch.is_inside_after(watch.travel) }
+  }
+}
+
+// Every promise has to hold until this run ends. Its own task then gets a new one, or an alarm.
+fn do_run(edit kernel: Kernel, edit watches: [Watch], run: Run, reading: i32?) -> Alarm? {
+  pass_time(edit watches, run.end() - kernel.now())
+  alarm = kernel.complete(run, reading)
+
+  edit watch = watches[run.task]
+  watch.is_promised = alarm is none
+  watch.is_running = true
+  if reading is some(value) {
+    watch.reading = value
+    watch.speed = parts_per_tick(watch.task.drift)
+    watch.travel = watch.speed * run.cost
+  }
+
+  alarm
+}
+
+test "without an alarm, the fastest drift never passes a limit before the next run ends" (
+  seed: u32,
+) {
+  var rng = random.new(seed), kernel = Kernel.new(fallback_period), watches = List<Watch>()
+  for _ in 0..1 + rng.below(20) {
+    task = draw_task(edit rng)
+    _ = kernel.add(task)
+    watches.push(Watch { task })
+  }
+
+  var free_from = 0
+  for _ in 0..500 {
+    run = kernel.next() else panic("there are tasks")
+    Task { limits, cost, .. } = watches[run.task].task
+    expect kernel.now() == free_from and run.start >= free_from and run.cost == cost
+    free_from = run.start + cost
+
+    reading = i32(limits.low - 100 + rng.below(limits.high - limits.low + 201))
+    if do_run(edit kernel, edit watches, run, reading) is not none {
+      // An alarm is never raised for a value that's safe until the end of a fallback run.
+      watch = watches[run.task]
+      expect not watch.is_inside_after(watch.speed * (fallback_period + cost))
     }
   }
 }
@@ -74,7 +84,7 @@ fn pass_time(edit watches: [Watch], ticks: Int) {
 test "through changes and pauses, the drift in force never takes a promised value past a limit" (
   seed: u32,
 ) {
-  var rng = random.new(seed), kernel = Kernel.new(200), watches = List<Watch>()
+  var rng = random.new(seed), kernel = Kernel.new(fallback_period), watches = List<Watch>()
 
   // At the fastest drift, a rest of 13 ticks still leaves the best reading in time. A task with a
   // longer one has to be added with a slow drift, but any change to it must then be accepted.
@@ -111,16 +121,8 @@ test "through changes and pauses, the drift in force never takes a promised valu
       }
       else => {
         run = kernel.next() else continue
-        pass_time(edit watches, run.end() - kernel.now())
-        edit watch = watches[run.task]
         reading: i32? = if rng.below(5) == 0 { none } else { i32(rng.below(2400) - 1200) }
-        watch.is_promised = kernel.complete(run, reading) is none
-        watch.is_running = true
-        if reading is some(value) {
-          watch.reading = value
-          watch.speed = parts_per_tick(watch.task.drift)
-          watch.travel = watch.speed * run.cost
-        }
+        _ = do_run(edit kernel, edit watches, run, reading)
       }
     }
   }
