@@ -25,28 +25,19 @@ type Step =
 // A task's fixed rate, from a first run until it was stopped, if it has been.
 type FixedRate { first: Run, stopped_at: Int? = none }
 
+// `bounds` has every drift bound that the task has had since its most recent reading.
+type ModelTask { settings: Task, rest: Int, state: TaskState, bounds: List<Drift> }
+
 type Model {
   fallback_period: Int,
   now: Int = 0,
-  tasks: List<Task> = [],
-  rests: List<Int> = [],
-  states: List<TaskState> = [],
+  tasks: List<ModelTask> = [],
   booked: List<Run> = [],
+  bookings_moved: Int = 0,
   fixed_rates: List<FixedRate> = [],
   // Every run that has been done, and its reading.
   done: List<(Run, i32?)> = [],
-  // For each task, every drift bound that it has had since its most recent reading.
-  bounds: List<List<Drift>> = [],
   alarms: List<Alarm> = [],
-  report: Report = Report {
-    runs: 0,
-    fallback_runs: 0,
-    bookings_moved: 0,
-    alarms: 0,
-    last_alarm: none,
-    task_alarms: [],
-    task_states: [],
-  },
 }
 
 // The runs in order of deadline, with each as late as it can be. An older booking wins a tie.
@@ -63,12 +54,12 @@ fn packed(wanted: [Run], now: Int) -> List<Run>? {
 }
 
 // Gives up one tick at a time until the run fits, and returns its start.
-fn Model.book(edit self, task: u32, latest: Int) -> Int {
-  var start = max(latest, @now)
+fn Model.book(edit self, task: u32, asked: Int) -> Int {
+  var start = max(asked, @now)
   loop {
-    wanted = @booked + [Run { task, start, cost: @tasks[task].cost }]
+    wanted = @booked + [Run { task, start, cost: @tasks[task].settings.cost }]
     if packed(wanted, @now) is some(runs) {
-      @report.bookings_moved += runs.count(run => not wanted.has(run))
+      @bookings_moved += runs.count(run => not wanted.has(run))
       @booked = runs
       return runs.first_where(run => run.task == task)?.start else panic("it was just booked")
     }
@@ -79,15 +70,12 @@ fn Model.book(edit self, task: u32, latest: Int) -> Int {
 
 fn Model.add(edit self, task: Task, rest: Int) {
   id = u32(@tasks.size)
-  @tasks.push(task)
-  @rests.push(rest)
-  @states.push(:active)
-  @bounds.push([task.drift])
+  @tasks.push(ModelTask { settings: task, rest, state: :active, bounds: [task.drift] })
   _ = @book(id, @now)
 }
 
 fn Model.stop(edit self, id: u32, state: TaskState) {
-  @states[id] = state
+  @tasks[id].state = state
   @booked.retain(run => run.task != id)
   for edit rate in @fixed_rates {
     if rate.first.task == id and rate.stopped_at is none { rate.stopped_at = @now }
@@ -95,19 +83,14 @@ fn Model.stop(edit self, id: u32, state: TaskState) {
 }
 
 fn Model.resume(edit self, id: u32) {
-  if @states[id] == :paused { _ = @book(id, @now) }
-  @states[id] = :active
+  if @tasks[id].state == :paused { _ = @book(id, @now) }
+  @tasks[id].state = :active
 }
 
-fn Model.has_task(self, id: u32) -> Bool { id < @tasks.size and @states[id] != :removed }
+fn Model.has_task(self, id: u32) -> Bool { id < @tasks.size and @tasks[id].state != :removed }
 
 fn Model.room_taken(self) -> Int {
-  var total = 0
-  for id, task in @tasks {
-    if @states[id] != :removed { total += task.cost }
-  }
-
-  total
+  @tasks.filter(task => task.state != :removed).sum(task => task.settings.cost)
 }
 
 // Whether the task is active, and has run since it was added or resumed.
@@ -139,23 +122,23 @@ fn safe_wait(task: Task, reading: Int) -> Int {
 fn Model.complete(edit self, reading: i32?) -> Alarm? {
   run = @booked.remove(0)
   @now = run.start + run.cost
-  @report.runs += 1
   if not @is_running(run.task) { @fixed_rates.push(FixedRate { first: run }) }
 
   @done.push((run, reading))
-  if reading is not none { @bounds[run.task] = [@tasks[run.task].drift] }
+  edit task = @tasks[run.task]
+  if reading is not none { task.bounds = [task.settings.drift] }
   @judge_last_run(run.task)
 }
 
 fn Model.change(edit self, id: u32, task: Task) -> Alarm? {
-  @tasks[id] = task
-  @bounds[id].push(task.drift)
+  @tasks[id].settings = task
+  @tasks[id].bounds.push(task.drift)
   if @is_running(id) { @judge_last_run(id) } else { none }
 }
 
 // The wait that's safe by all of the task's bounds.
 fn Model.wait(self, id: u32, reading: Int) -> Int {
-  waits = @bounds[id].map(drift => safe_wait(Task { ..@tasks[id], drift }, reading))
+  waits = @tasks[id].bounds.map(drift => safe_wait(Task { ..@tasks[id].settings, drift }, reading))
   waits.min() else panic("a task has a bound")
 }
 
@@ -172,7 +155,7 @@ fn Model.judge_last_run(edit self, id: u32) -> Alarm? {
   }
 
   var asked = latest
-  while asked - (run.start + run.cost) < @rests[id] { asked += 1 }
+  while asked - (run.start + run.cost) < task.rest { asked += 1 }
 
   if not @booked.any(booked => booked.task == id and booked.start <= asked) {
     @booked.retain(booked => booked.task != id)
@@ -182,15 +165,13 @@ fn Model.judge_last_run(edit self, id: u32) -> Alarm? {
   start = @booked.first_where(booked => booked.task == id)?.start else panic("the task is booked")
   cause: Cause = match reading {
     none => :no_reading
-    some(value) if not stays_inside(task, value, 0) => :outside_limits
+    some(value) if not stays_inside(task.settings, value, 0) => :outside_limits
     some(_) if start > latest => :late(start - latest)
     some(_) => return none
   }
 
   alarm = Alarm { task: id, at: @now, cause }
   @alarms.push(alarm)
-  @report.alarms += 1
-  @report.last_alarm = alarm
   alarm
 }
 
@@ -209,6 +190,18 @@ fn Model.fallback_runs(self) -> Int {
   }
 
   count
+}
+
+fn Model.report(self) -> Report {
+  Report {
+    runs: @done.size,
+    fallback_runs: @fallback_runs(),
+    bookings_moved: @bookings_moved,
+    alarms: @alarms.size,
+    last_alarm: @alarms.last(),
+    task_alarms: @task_alarms(),
+    task_states: @tasks.map(task => task.state),
+  }
 }
 
 // Makes each call on both versions, and checks that they still agree.
@@ -260,7 +253,7 @@ fn Pair.idle(edit self, ticks: Int) {
 
 fn Pair.change(edit self, id: u32, limits: Limits, drift: Drift) {
   if @model.has_task(id) {
-    task = Task { ..@model.tasks[id], limits, drift }
+    task = Task { ..@model.tasks[id].settings, limits, drift }
     if can_be_on_time(task, rest: 0) {
       expect @kernel.change(id, limits, drift) == @model.change(id, task)
     } else {
@@ -308,12 +301,7 @@ fn Pair.remove(edit self, id: u32) {
 
 fn Pair.compare(self) {
   expect @kernel.bookings() == @model.booked and @kernel.now() == @model.now
-  expect @kernel.report() == Report {
-    ..@model.report,
-    fallback_runs: @model.fallback_runs(),
-    task_alarms: @model.task_alarms(),
-    task_states: @model.states,
-  }
+  expect @kernel.report() == @model.report()
 }
 
 test "the kernel agrees with the plain version" (steps: List<Step>) {
@@ -353,7 +341,7 @@ fn Pair.interrupt(edit self, edit rng: random.Rng) {
     1 | 2 => @pause(id)
     3..=7 => @resume(id)
     else => {
-      low = i32((@model.tasks.get(id)?.limits.low else 0) + rng.below(400) - 150)
+      low = i32((@model.tasks.get(id)?.settings.limits.low else 0) + rng.below(400) - 150)
       limits = Limits { low, high: i32(low + rng.below(1000)) }
       @change(id, limits, Drift { amount: i32(1 + rng.below(8)), per: 1 + rng.below(3) })
     }
@@ -378,7 +366,7 @@ test "a crowded kernel agrees with the plain version" (seed: u32) {
     }
 
     next = pair.model.booked.first() else continue
-    low = pair.model.tasks[next.task].limits.low
+    low = pair.model.tasks[next.task].settings.limits.low
     match rng.below(10) {
       0 => pair.complete(none)
       1 => pair.idle(rng.below(50))
