@@ -1,5 +1,5 @@
-// A caller that was written before tasks could rest. It names every field of a task, and every way
-// that `add` can fail, so it stops compiling if either gains one.
+// Guards the public types against a change that would stop a caller's program from compiling. This
+// names every field of a task, and every way that `add` can fail, so it breaks if either gains one.
 
 import selftrigger { Drift, Kernel, Limits, Refusal, Task }
 
