@@ -18,37 +18,37 @@ None.
 12. Unless a collision pulls it earlier, or it's a first run, no run starts before its task's rest is over.
 
 ## Other rules
-- The fallback rate is one period for the whole kernel, within which every task can run once. It's also the fixed rate that runs are saved against.
-- A task that's late or outside its limits asks to run again as soon as its rest is over. If there's no room by then, it gets the soonest start that delays no other run. So one that stays outside runs, and raises an alarm, as often as its rest and the table allow.
-- A task's rest is given when it's added, is from 0 to 2^31 - 1 ticks, and never changes. It's 0 if none is given.
-- After each run, with or without a reading, a task asks for the later of two starts: the one that its wait gives, and the end of that run plus its rest. A collision can pull that earlier, even into the rest, which counts as a move.
-- A collision never delays a run to keep its rest, and can cut every rest short. So a rest is no cap on how often a task runs.
-- A rest doesn't give way to a shorter safe wait, so the value may pass a limit, but never silently.
-- A rest doesn't change what's safe. `late` is counted from the latest safe start to the booking, so a rest that outlasts the safe wait raises it, unless a collision pulls the new run back in time.
-- A rest takes no room in the fallback period, but a task's own cost and rest have to fit in it. Exactly equal is allowed. That refusal comes after `no_fallback_room`, and before any other.
-- A rest is given by `add_with_rest`, and refused as `RestTooLong`. It isn't a field of `Task` or a case of `Refusal`, since either would stop some callers' programs from compiling.
-- The kernel reads no clock, and takes each run to happen just when it was booked. A run that the caller oversleeps raises no alarm.
-- A run with no reading asks for the shorter of the fallback period and the safe wait of its task's most recent reading, counted from this run's start, unless its rest ends later. That reading may be outside the limits, and stands through any number of missed ones, so a sensor that dies near a limit keeps its task as busy as its rest allows. A task that has never had a reading asks for the fallback period.
-- That request is booked like any other. Its alarm is one `no_reading`, whether or not it was met.
-- A new task is refused as never on time if its longest safe wait, over all readings, is less than its own cost and rest. Exactly equal is accepted, and so is a wait that's merely under the fallback period. If the task also wouldn't fit in that period, the refusal is `no_fallback_room`.
-- Each task is accepted on its own, so tasks that are each accepted may be late together, even on every run.
-- The report gives each task's number of alarms and the last of them, as well as the overall ones. They start at 0 and none, and a good run clears neither.
-- A value exactly on a limit is within its limits, but has no safe wait, so its alarm is `late`.
+Readings and alarms:
 - One drift bound covers both directions, and holds whatever the task's device is doing. It's a rate, so 100 in a minute also means at most 10 in six seconds.
-- In a collision the earlier deadline goes first, even if the other order would move less. So a short run can be pulled by nearly the whole length of a long one.
-- Of two runs that have to end at the same tick, the older booking goes first.
-- A run that was pulled earlier stays there, even if the room behind it becomes free, as after a pause, a removal or a change. It counts as due at its new time, so freed room can go unused even where it would have avoided an alarm.
-- A task's first run, after it's added or resumed, is booked as soon as there's room, waits for no rest, and raises no alarm.
-- A booking counts as moved each time that a collision pulls it earlier. So does a new one that gets an earlier start than it asked for.
-- The fixed rate that runs are saved against starts with each task's first run, where that really happens, and counts only runs that would have ended. It stops at a pause or removal, keeping those, and starts again with the first run after a resume. Runs saved can be negative.
-- If a call could be refused for two reasons, and one is `end_of_time`, it gives the other.
-- A change, pause, resume or removal acts at the kernel's present time. If the number was never issued or has been removed, it's refused as `no_such_task`, before any other refusal.
-- A change gives a task new limits and a new drift bound, and keeps its cost and rest. It's refused as never on time exactly when a new task with those settings, the same cost and no rest would be, even while a faster bound is still in force. So the task may then be late on every run, with an alarm each time.
-- New limits and a faster drift bound apply at once. A slower one applies from the task's next reading. Until then the task is judged by the fastest bound that it has had since its most recent reading, through any missed readings and pauses.
-- A change judges the task's last run again. It asks for the start that it would have with these settings, counted from that run's start, and with the rest counted from that run's end. If the task is booked by then, nothing moves. Otherwise it's booked afresh, as after a run, so giving up its old booking isn't a move.
-- The change returns the alarm, if any, that the run would raise with these settings and that booking. It has the present time, and counts even if the run had already raised one, or the settings are the same as before. It can be `late` however long the safe wait is, since most or all of that may have passed.
+- A value exactly on a limit is within its limits, but has no safe wait, so its alarm is `late`.
+- `late` is counted from the latest safe start to the booking, whatever the rest. So a rest that outlasts the safe wait raises no alarm if a collision pulls the run back in time.
+- A task that's late or outside its limits asks to run again as soon as its rest is over. So one that stays outside runs, and raises an alarm, as often as its rest and the table allow.
+- After a missed reading, the wait is counted from that run's start, and the only alarm is one `no_reading`, whether or not the wait was met. The most recent reading may be outside the limits, and stands through any number of missed ones, so a sensor that dies near a limit keeps its task as busy as its rest allows.
+
+Bookings:
+- A run that can't start by the time that it asks for gets the soonest start that delays no other. So does a first run.
+- In a collision the earlier deadline goes first, even if the other order would move less, so a short run can be pulled by nearly the whole length of a long one. In a tie, the older booking goes first.
+- A run that was pulled earlier stays there, and counts as due at its new time. So room that's freed by a pause, a removal or a change can go unused, even where it would have avoided an alarm.
+- A task's rest is 0 if none is given, never changes, and takes no room in the fallback period.
+
+Changes, pauses and removals:
+- A change, pause, resume or removal acts at the kernel's present time. A pause or removal moves no other run.
+- A change keeps the task's cost and rest. If the rest no longer suits it, the task may be late on every run, with an alarm each time.
+- New limits and a faster drift bound apply at once. Until its next reading, a task is judged by the fastest bound that it has had since its most recent one, through any missed readings and pauses.
+- A change counts the wait from the start of the last run, and the rest from its end, so it can be `late` however long the safe wait is. If the task is booked by the start that it now asks for, nothing moves. Otherwise it's booked afresh, as after a run.
+- A change's alarm has the present time. It counts even if the run had already raised one, or the settings are the same as before.
 - A task that's paused, or hasn't run since it was added or resumed, just takes a change's settings, with no move or alarm.
-- A pause drops the task's booking and ends its promise, and moves nothing. The task keeps its number, its alarms, its most recent reading and its room in the fallback period. Pausing a paused task, or resuming an active one, succeeds and changes nothing.
-- A removal is a pause for good, of an active or a paused task, and frees its room. Its number is never given again, and it stays in the report, with its alarms, for as long as the kernel lasts.
-- Numbers are 32-bit, so after 2^32 tasks `add` is refused as `out_of_numbers`, if nothing else refuses it.
-- The report says whether each task is active, paused or removed.
+- A paused task keeps its number, its alarms and its most recent reading. Pausing a paused task, or resuming an active one, succeeds and changes nothing.
+- An active or a paused task can be removed. Its number is never given again, and its small record stays in the report, with its alarms, for as long as the kernel lasts.
+
+Refusals, where a call gives the first that applies:
+- A new task is refused as `no_fallback_room`, counting the paused tasks too, then as `RestTooLong`, which is a type of its own and not a `Refusal`, and then as `never_on_time`. An exact fit passes each of those. After 2^32 tasks, it's refused as `out_of_numbers`.
+- A change, pause, resume or removal is refused as `no_such_task` if the number was never issued or has been removed. A change is then refused as `never_on_time` by its new settings alone, even while a faster bound is still in force.
+- `complete` is refused as `not_next` for any run but the next, and then as `end_of_time` if the run would end after the clock's last tick, which is 2^62.
+- `idle_until` is refused as `in_the_past`, then as `run_is_due` if a run is booked to start before that time, and then as `end_of_time`.
+
+The report:
+- A booking counts as moved each time that a collision pulls it earlier. So does a new one that gets an earlier start than it asked for. Giving up an old booking in a change isn't a move.
+- The fixed rate that runs are saved against starts with each task's first run, where that really happens, and counts only runs that would have ended. It stops at a pause or removal, keeping those, and starts again with the first run after a resume. Runs saved can be negative.
+- Each task's count of alarms and its last alarm start at 0 and none, and a good run clears neither.
+- Each call of `report` allocates its lists of tasks.
