@@ -274,6 +274,8 @@ fn pull_before(edit runs: [Run], now: Tick, time: Tick) -> Size {
   var limit: Int = time, at = runs.size
   while at > 0 and runs[at - 1].end() > limit {
     invariant 0 <= at <= runs.size and now + work((old runs)[..at]) <= limit <= time
+
+    // The runs from `at` on have been pulled, and now lie between `limit` and `time`.
     invariant every i in at..runs.size {
       limit <= runs[i].start and runs[i].end() <= time and is_no_later(runs[i], (old runs)[i])
     }
